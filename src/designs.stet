@@ -1,0 +1,52 @@
+// A design is a list of commands with relative moves, and the positions that those add up to.
+
+// The range is what lets two coordinates be subtracted in an Int, and multiplied in an i128.
+const reach = 1_000_000_000_000_000_000
+
+pub type Coordinate = Int where -reach <= it <= reach
+pub type Delta = Int where -2 * reach <= it <= 2 * reach
+
+// Both are counted in steps, and a Point from where the needle starts.
+pub data Point { x: Coordinate, y: Coordinate }
+pub data Offset { dx: Delta, dy: Delta }
+
+pub const origin = Point { x: 0, y: 0 }
+
+pub fn Point.offset_to(self, other: Point) -> Offset {
+  Offset { dx: other.x - @x, dy: other.y - @y }
+}
+
+pub fn Offset.length_squared(self) -> i128 { i128(@dx) * @dx + i128(@dy) * @dy }
+
+pub table Kind | is_sewn: Bool {
+  stitch       | true
+  lock         | true
+  jump         | false
+}
+
+pub type Command = move(Kind, Offset) | cut | color(Text)
+
+pub fn Command.offset(self) -> Offset {
+  if self is :move(_, offset) { offset } else { Offset { dx: 0, dy: 0 } }
+}
+
+// Command i takes the needle from positions[i] to positions[i + 1].
+pub type Design { pub readonly commands: List<Command>, pub readonly positions: List<Point> }
+  claim @positions.size == @commands.size + 1 and @positions[0] == origin
+  claim every i, command in @commands {
+    command.offset() == @positions[i].offset_to(@positions[i + 1])
+  }
+
+pub type OutOfReach {}
+
+pub fn Design.new() -> Design { Design { commands: [], positions: [origin] } }
+
+pub fn Design.end(self) -> Point { @positions[@commands.size] }
+
+pub fn Design.push(edit self, take command: Command) {
+  offset = command.offset()
+  x = Coordinate.of(@end().x + offset.dx) else fail OutOfReach {}
+  y = Coordinate.of(@end().y + offset.dy) else fail OutOfReach {}
+  @commands.push(command)
+  @positions.push(Point { x, y })
+}

@@ -1,0 +1,55 @@
+import ./designs { Point }
+
+const sample =
+  "step 1/6mm\ncolor Navy blue\njump 5 -7\nlock 1 0\nstitch -20 3\ncut\ncolor #ff0000\n"
+
+test "a list is written as it was read" { expect parse(sample).text() == sample }
+
+test "relative moves add up to positions" {
+  expect parse(sample).design.end() == Point { x: -14, y: -4 }
+}
+
+test "comments, spacing, CR LF and a byte-order mark are ignored" {
+  text = "\u{feff}# A leaf\r\n\r\n  stitch\t+1   2 \r\ncolor  Leaf\tgreen"
+  expect parse(text).text() == "stitch 1 2\ncolor Leaf green\n"
+}
+
+fn bad_line(text: Str) -> BadLine? {
+  _ = parse(text) catch bad { return bad }
+  none
+}
+
+test "each mistake is reported with its line" {
+  cases: List<(Str, Mistake)> = [
+    ("sew 1 2", :unknown_word),
+    ("stitch 1", :bad_move),
+    ("stitch 1 2 3", :bad_move),
+    ("lock 1.5 2", :bad_move),
+    ("jump 1000000000000000000 0", :out_of_reach),
+    ("jump 0 -9000000000000000000", :out_of_reach),
+    ("cut 1 2", :bad_cut),
+    ("color", :bad_color),
+    ("color a\u{1b}b", :bad_color),
+    ("step 1mm", :misplaced_step),
+  ]
+  for (line, mistake) in cases {
+    expect bad_line("stitch 1 1\n\n{line}\n") == BadLine { number: 3, mistake }
+  }
+
+  expect parse("step 0.1") fails BadLine { number: 1, mistake: :bad_step }
+  expect parse("step 1mm\nstep 2mm") fails BadLine { number: 2, mistake: :misplaced_step }
+  expect parse([0xff]) fails BadLine { number: 1, mistake: :not_utf8 }
+}
+
+test "any moves read back as they're written" (moves: List<(Kind, i32, i32)>) {
+  commands = moves.map(((kind, dx, dy)) => Command.move(kind, Offset { dx, dy }))
+  expect parse(format(commands)).design.commands == commands
+}
+
+test "a damaged list is refused, or else reads back the same" (position: u16, new_byte: u8?) {
+  var input = copy sample.bytes
+  index = Int(position) % input.size
+  if new_byte is some(byte) { input[index] = byte } else { input.truncate(index) }
+  list = parse(input) catch _ { return }
+  expect parse(list.text()) == list
+}
