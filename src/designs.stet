@@ -26,6 +26,8 @@ pub table Kind | is_sewn: Bool {
 
 pub type Command = move(Kind, Offset) | cut | color(Text)
 
+pub fn Command.is_sewn(self) -> Bool { self is :move(kind, _) and kind.is_sewn }
+
 pub fn Command.offset(self) -> Offset {
   if self is :move(_, offset) { offset } else { Offset { dx: 0, dy: 0 } }
 }

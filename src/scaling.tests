@@ -1,0 +1,42 @@
+import ./helpers { length }
+
+// It sews 40 by 10 steps, and then jumps far away.
+const sample = "step 1/6mm\nstitch 40 0\nstitch 0 10\njump 500 500"
+
+// Returns where the design's point (40, 10) lands on a grid of 0.1 mm.
+fn corner(text: Str, size: FinishedSize) -> Point? {
+  Scale.for_size(stitch_lists.parse(text), size, length("0.1mm")).place(Point { x: 40, y: 10 })
+}
+
+test "either side sets the size of what's sewn, and the other follows" {
+  expect corner(sample, FinishedSize { width: length("4in") }) == Point { x: 1016, y: 254 }
+  expect corner(sample, FinishedSize { height: length("5mm") }) == Point { x: 200, y: 50 }
+}
+
+test "with both sides, the design fits within them" {
+  tall = FinishedSize { width: length("8mm"), height: length("1in") }
+  wide = FinishedSize { width: length("1in"), height: length("2mm") }
+  expect corner(sample, each(tall, wide)) == Point { x: 80, y: 20 }
+}
+
+test "with no size, the design keeps its own" {
+  expect corner(sample, FinishedSize {}) == Point { x: 67, y: 17 }
+}
+
+test "a straight line can only be sized along its length" {
+  side = length("2mm")
+  expect corner("stitch 0 10", FinishedSize { width: side }) fails :flat
+  expect corner("stitch 0 10", FinishedSize { width: side, height: side }) == Point { x: 80, y: 20 }
+}
+
+test "a list needs stitches and a size" {
+  expect corner(each("", "step 1mm\njump 1 1\ncut"), FinishedSize {}) fails :nothing_sewn
+  expect corner("stitch 1 1", FinishedSize {}) fails :no_size
+}
+
+test "ties go the same way on both sides of the start" {
+  half = Scale { numerator: 1, denominator: 2 }
+  expect half.place(Point { x: -5, y: 5 }) == Point { x: -2, y: 3 }
+}
+
+test "no point or scale overflows" (point: Point, scale: Scale) { _ = scale.place(point) }
