@@ -1,3 +1,15 @@
-import ./lengths { Length }
+import ./lengths { Hoop, Length }
+import ./machines { Limits }
 
 pub fn length(text: Str) -> Length { Length.read(text) else panic("{text} isn't a length") }
+
+// A stitch is 3 to 50 steps long, a jump up to 121, and the hoop is 1,000 by 2,000.
+pub fn usual_limits() -> Limits {
+  Limits {
+    step: length("0.1mm"),
+    max_stitch: length("5mm"),
+    max_jump: length("12.1mm"),
+    min_stitch: length("0.3mm"),
+    hoop: Hoop { width: length("100mm"), height: length("200mm") },
+  }
+}
