@@ -52,3 +52,16 @@ pub fn Design.push(edit self, take command: Command) {
   @commands.push(command)
   @positions.push(Point { x, y })
 }
+
+pub fn Design.move_to(edit self, kind: Kind, target: Point) {
+  @commands.push(:move(kind, @end().offset_to(target)))
+  @positions.push(target)
+}
+
+// Adds a cut or a color change.
+pub fn Design.push_in_place(edit self, take command: Command) {
+  require command is not :move(_, _)
+
+  @positions.push(@end())
+  @commands.push(command)
+}

@@ -49,6 +49,14 @@ pub spec fn Limits.is_tiny(self, dx: Int, dy: Int) -> Bool {
   excess(dx * dx + dy * dy, @step, @min_stitch) < 0
 }
 
+pub spec fn Limits.hoop_spans(self, dx: Int, dy: Int) -> Bool {
+  spans(@hoop.width, dx, @step) and spans(@hoop.height, dy, @step)
+}
+
+pub spec fn spans(length: Length, steps: Int, step: Length) -> Bool {
+  steps * (length.denominator * step.numerator) <= length.numerator * step.denominator
+}
+
 pub table Unusable | message: Str {
   short_stitch     | "--max-stitch is shorter than one diagonal step"
   short_jump       | "--max-jump is shorter than one diagonal step"
@@ -93,4 +101,13 @@ pub fn Machine.is_tiny(self, offset: Offset) -> Bool {
   claim result == @limits.is_tiny(offset.dx, offset.dy)
 
   offset.length_squared() < @min_stitch_squared
+}
+
+// Says whether the hoop holds a rectangle of this many steps.
+pub fn Machine.has_room(self, width: Int, height: Int) -> Bool {
+  claim result == @limits.hoop_spans(width, height)
+
+  across = @limits.hoop.width.in_steps(@limits.step)
+  down = @limits.hoop.height.in_steps(@limits.step)
+  width <= across.numerator / across.denominator and height <= down.numerator / down.denominator
 }

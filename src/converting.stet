@@ -1,0 +1,183 @@
+// Converts a design for a machine. The claims on `convert` are the rules in NOTES.md.
+import ./bounds { Bounds }
+import ./designs { Command, Design, Kind, Point }
+import ./dividing { divide, is_between }
+import ./machines { Limits, Machine }
+import ./merging { find_hosts, is_one_run }
+import ./scaling { Scale, is_in_register }
+
+// For each original command, `indexes` has its index in `design`, or none if it was merged. For a
+// move that was divided, that's the index of its last piece.
+pub data Conversion { design: Design, indexes: List<Size?> }
+
+// `travel` is in machine steps, and is none if there are too many to count.
+pub data OutsideHoop { travel: Bounds? }
+
+pub fn convert(original: Design, scale: Scale, machine: Machine) -> Conversion {
+  claim if succeeds { result.indexes.size == original.commands.size }
+  claim if succeeds { result.keeps_register(original, scale) }
+  claim if succeeds { result.keeps_order() }
+  claim if succeeds {
+    result.merges_only_tiny_stitches(original, scale, machine.limits)
+  }
+
+  claim if succeeds { result.adds_only_pieces() }
+  claim if succeeds { keeps_move_limits(result.design.commands, machine.limits) }
+  claim if succeeds { fits_hoop(result.design.positions, machine.limits) }
+
+  placed = place_all(original.positions, scale) else fail OutsideHoop { travel: none }
+  travel = Bounds.around(placed)
+  if not machine.has_room(travel.width(), travel.height()) { fail OutsideHoop { travel } }
+
+  hosts = find_hosts(original.commands, placed[1..], machine)
+  var conversion = Conversion { design: Design(), indexes: [] }
+  for at, command in original.commands {
+    invariant conversion.indexes.size == at
+    invariant every i, index in conversion.indexes { (index is none) == (hosts[i] != i) }
+    invariant conversion.keeps_register(original, scale) and conversion.keeps_order()
+    invariant conversion.adds_only_pieces()
+    invariant keeps_move_limits(conversion.design.commands, machine.limits)
+    invariant every point in conversion.design.positions { travel.holds(point) }
+    invariant every i, index in conversion.indexes {
+      if index is some(j) and original.commands[i] is :move(_, _) {
+        conversion.design.positions[j + 1] == placed[i + 1]
+      }
+    }
+
+    if hosts[at] == at {
+      append(edit conversion.design, command, placed[at + 1], machine)
+      conversion.indexes.push(conversion.design.commands.size - 1)
+    } else {
+      conversion.indexes.push(none)
+    }
+  }
+
+  conversion
+}
+
+fn place_all(points: [Point], scale: Scale) -> List<Point>? {
+  claim if result is some(placed) {
+    placed.size == points.size
+      and every i, point in points { is_in_register(placed[i], point, scale) }
+  }
+
+  var all = List<Point>()
+  for point in points { all.push(try scale.place(point)) }
+  all
+}
+
+// Adds a command. If it's a move, it goes to `target` in as many pieces as the machine needs.
+fn append(edit design: Design, command: Command, target: Point, machine: Machine) {
+  claim (old design.commands).is_prefix_of(design.commands)
+  claim (old design.positions).is_prefix_of(design.positions)
+  claim design.commands.size > old design.commands.size
+  claim is_same_action(design.commands[design.commands.size - 1], command)
+  claim design.end() == if command is :move(_, _) { target } else { (old design).end() }
+  claim every j in old design.commands.size..design.commands.size {
+    is_between(design.positions[j + 1], (old design).end(), target)
+      and is_allowed(design.commands[j], machine.limits)
+      and (j == design.commands.size - 1 or is_piece(design.commands, j))
+  }
+
+  :move(kind, _) = command else return design.push_in_place(command)
+  stops = divide(design.end(), target, machine.reach(kind))
+  spec before = design
+  for at in 1..stops.size {
+    invariant design.commands.size == before.commands.size + at - 1
+    invariant before.commands.is_prefix_of(design.commands)
+    invariant before.positions.is_prefix_of(design.positions)
+    invariant design.end() == stops[at - 1]
+    invariant every j in before.commands.size..design.commands.size {
+      is_between(design.positions[j + 1], before.end(), target)
+        and is_allowed(design.commands[j], machine.limits)
+        and design.commands[j] is :move(added, _)
+        and added
+          == if j == before.commands.size + stops.size - 2 { kind } else { piece_kind(kind) }
+    }
+
+    design.move_to(if at == stops.size - 1 { kind } else { piece_kind(kind) }, stops[at])
+  }
+}
+
+// The kind of the pieces that lead up to a divided move's last one.
+fn piece_kind(kind: Kind) -> Kind {
+  if kind.is_sewn { :stitch } else { :jump }
+}
+
+// Each command that's kept does what it did, and each move ends within half a step of its true
+// position.
+pub spec fn Conversion.keeps_register(self, original: Design, scale: Scale) -> Bool {
+  @indexes.size <= original.commands.size and every i, index in @indexes {
+    if index is some(j) {
+      j < @design.commands.size
+        and is_same_action(@design.commands[j], original.commands[i])
+        and if original.commands[i] is :move(_, _) {
+          is_in_register(@design.positions[j + 1], original.positions[i + 1], scale)
+        }
+    }
+  }
+}
+
+pub spec fn Conversion.keeps_order(self) -> Bool {
+  every later in 0..@indexes.size {
+    every earlier in 0..later {
+      if @indexes[earlier] is some(a) and @indexes[later] is some(b) { a < b }
+    }
+  }
+}
+
+// No lock, jump, cut or color change is removed. A stitch that is would have landed closer than the
+// shortest stitch to one of its own run that's kept.
+pub spec fn Conversion.merges_only_tiny_stitches(
+  self,
+  original: Design,
+  scale: Scale,
+  limits: Limits,
+) -> Bool {
+  @indexes.size == original.commands.size and every i, index in @indexes {
+    if index is none {
+      original.commands[i] is :move(:stitch, _) and any host, host_index in @indexes {
+        host_index is some(j)
+          and is_one_run(original.commands, i, host)
+          and @design.positions.get(j + 1) is some(kept)
+          and any spot: Point {
+            is_in_register(spot, original.positions[i + 1], scale)
+              and limits.is_tiny(kept.x - spot.x, kept.y - spot.y)
+          }
+      }
+    }
+  }
+}
+
+pub spec fn Conversion.adds_only_pieces(self) -> Bool {
+  every j in 0..@design.commands.size {
+    is_piece(@design.commands, j) or any index in @indexes { index is some(kept) and kept == j }
+  }
+}
+
+// A piece is a jump that leads to a jump, or a plain stitch that leads to a stitch or a lock.
+pub spec fn is_piece(commands: [Command], at: Int) -> Bool {
+  match commands.get(at + 1) {
+    some(:move(:jump, _)) => commands.get(at) is some(:move(:jump, _))
+    some(:move(_, _)) => commands.get(at) is some(:move(:stitch, _))
+    else => false
+  }
+}
+
+pub spec fn is_same_action(a: Command, b: Command) -> Bool {
+  if a is :move(kind, _) { b is :move(other, _) and kind == other } else { a == b }
+}
+
+pub spec fn is_allowed(command: Command, limits: Limits) -> Bool {
+  if command is :move(kind, offset) { limits.allow(kind, offset) }
+}
+
+pub spec fn keeps_move_limits(commands: [Command], limits: Limits) -> Bool {
+  every command in commands { is_allowed(command, limits) }
+}
+
+pub spec fn fits_hoop(positions: [Point], limits: Limits) -> Bool {
+  every a in positions {
+    every b in positions { limits.hoop_spans(a.x - b.x, a.y - b.y) }
+  }
+}

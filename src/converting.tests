@@ -1,0 +1,50 @@
+import ./helpers { usual_limits }
+import ./stitch_lists
+
+const same_size = Scale { numerator: 1, denominator: 1 }
+
+// Takes and returns commands with commas between them.
+fn converted(text: Str, scale: Scale = same_size) -> Text {
+  design = stitch_lists.parse(text.replace(", ", "\n")).design
+  commands = convert(design, scale, Machine(usual_limits())).design.commands
+  stitch_lists.format(commands).trim().replace("\n", ", ")
+}
+
+test "rounding doesn't build up" {
+  third = Scale { numerator: 1, denominator: 3 }
+  expect converted("stitch 10 -10, ".repeat(300) + "cut", third)
+    == "stitch 3 -3, stitch 4 -4, stitch 3 -3, ".repeat(100) + "cut"
+}
+
+test "each kind of move is divided by its own limit" {
+  expect converted("jump 200 0, stitch -120 0, lock 0 60")
+    == "jump 100 0, jump 100 0, stitch -40 0, stitch -40 0, stitch -40 0, stitch 0 30, lock 0 30"
+}
+
+test "a stitch that merging makes too long is divided" {
+  expect converted("stitch 9 0, stitch 2 0, stitch 50 0") == "stitch 9 0, stitch 26 0, stitch 26 0"
+}
+
+test "locks, cuts and colors stay when the design shrinks to a dot" {
+  tiny = Scale { numerator: 1, denominator: 1000 }
+  expect converted("color A, lock 5 0, lock -5 0, cut, cut, color A, color B", tiny)
+    == "color A, lock 0 0, lock 0 0, cut, cut, color A, color B"
+}
+
+test "a design may fill the hoop, but not pass it by a step" {
+  _ = converted("jump -400 -900, stitch 1000 2000")
+  expect converted("jump -400 -900, stitch {each("1001 2000", "1000 2001")}") fails OutsideHoop {
+    ..,
+  }
+}
+
+test "the start and the jumps have to be in the hoop too" {
+  expect converted(
+    each("jump 1001 0, stitch -9 0", "stitch 9 0, jump 0 2001, jump 0 -2001")
+  ) fails OutsideHoop { .. }
+}
+
+test "a huge jump is refused before it's divided" {
+  scale = Scale { numerator: each(1, 1000), denominator: 1 }
+  expect converted("jump 1000000000000000000 0", scale) fails OutsideHoop { .. }
+}
