@@ -63,6 +63,13 @@ pub fn Length.in_steps(self, step: Length) -> Ratio {
   Ratio { numerator: @numerator * step.denominator, denominator: @denominator * step.numerator }
 }
 
+// Writes `count` times this length as a number of millimeters, with two decimals.
+pub fn Length.format_mm(self, count: Int, rounding: Round = :half_up) -> Text {
+  hundredths = (i128(count) * @numerator * 100).div_round(@denominator, rounding) else never
+  sign = if hundredths < 0 { "-" } else { "" }
+  "{sign}{hundredths.abs() / 100}.{Int(hundredths.abs() % 100).zero_pad(2)}"
+}
+
 pub data Hoop { width: Length, height: Length }
 
 pub Hoop is Shown, FromText {

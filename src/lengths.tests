@@ -20,6 +20,12 @@ test "a length reads back as it's printed" (length: Length) {
   expect ratio.numerator == ratio.denominator
 }
 
+test "a number of steps is shown in millimeters" {
+  step = Length { numerator: 1, denominator: 6 }
+  expect [0, -1, 601].map(count => step.format_mm(count)) == ["0.00", "-0.17", "100.17"]
+  expect step.format_mm(1, :floor) == "0.16"
+}
+
 test "a hoop has one unit, or one for each side" {
   hoop = Hoop { width: Length { numerator: 127 }, height: Length { numerator: 254 } }
   expect Hoop.read(each("5x10in", "127x254mm", "127mm x 10in", "{hoop}")) == hoop
