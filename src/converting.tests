@@ -1,11 +1,11 @@
-import ./helpers { usual_limits }
+import ./helpers { design_of, usual_limits }
 import ./stitch_lists
 
 const same_size = Scale { numerator: 1, denominator: 1 }
 
 // Takes and returns commands with commas between them.
 fn converted(text: Str, scale: Scale = same_size) -> Text {
-  design = stitch_lists.parse(text.replace(", ", "\n")).design
+  design = design_of(text)
   commands = convert(design, scale, Machine(usual_limits())).design.commands
   stitch_lists.format(commands).trim().replace("\n", ", ")
 }

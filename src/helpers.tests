@@ -1,5 +1,10 @@
+import ./designs { Design }
 import ./lengths { Hoop, Length }
 import ./machines { Limits }
+import ./stitch_lists
+
+// Reads commands that have commas between them.
+pub fn design_of(text: Str) -> Design { stitch_lists.parse(text.replace(", ", "\n")).design }
 
 pub fn length(text: Str) -> Length { Length.read(text) else panic("{text} isn't a length") }
 

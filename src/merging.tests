@@ -1,9 +1,8 @@
-import ./helpers { usual_limits }
-import ./stitch_lists
+import ./helpers { design_of, usual_limits }
 
 // Takes commands with commas between them. A stitch of under 3 steps is tiny.
 fn hosts_of(text: Str) -> List<Size> {
-  design = stitch_lists.parse(text.replace(", ", "\n")).design
+  design = design_of(text)
   find_hosts(design.commands, design.positions[1..], Machine(usual_limits()))
 }
 

@@ -1,0 +1,59 @@
+// Estimates the thread and the time that it takes to sew a design.
+import ./designs { Design, Point }
+import ./lengths { Length }
+
+// Returns the millimeters of thread that lie on the fabric, for each color in the order of its
+// first use. The key is none for what's sewn before any color is named.
+pub fn thread_by_color(design: Design, step: Length) -> Map<Text?, F64> {
+  step_mm = F64(step.numerator) / F64(step.denominator)
+  var totals = Map<Text?, F64>(), color: Text? = none, attached_at: Point? = none
+  for at, command in design.commands {
+    match command {
+      :move(:jump, _) => {}
+      :move(:stitch | :lock, _) => {
+        (start, end) = (design.positions[at], design.positions[at + 1])
+
+        // Thread that isn't cut floats straight across, whichever way the jumps went.
+        floating = if attached_at is some(hole) { distance(hole, start) } else { 0.0 }
+        totals.get_or_insert(color, 0.0) += (floating + distance(start, end)) * step_mm
+        attached_at = end
+      }
+      :cut => attached_at = none
+      :color(name) => {
+        color = name
+        attached_at = none
+      }
+    }
+  }
+
+  totals
+}
+
+fn distance(a: Point, b: Point) -> F64 { F64(b.x - a.x).hypot(F64(b.y - a.y)) }
+
+pub type MovesPerMinute = Int where it >= 1, "must be at least 1"
+pub data Pace { speed: MovesPerMinute, cut_time: Duration, color_time: Duration }
+
+// `stitches` includes the locks.
+pub data Counts { stitches: Int = 0, jumps: Int = 0, cuts: Int = 0, color_changes: Int = 0 }
+
+pub fn Counts.of(design: Design) -> Counts {
+  var counts = Counts {}
+  for command in design.commands {
+    match command {
+      :move(:jump, _) => counts.jumps += 1
+      :move(:stitch | :lock, _) => counts.stitches += 1
+      :cut => counts.cuts += 1
+
+      // The first color is threaded before the machine starts.
+      :color(_) => if counts.stitches > 0 { counts.color_changes += 1 }
+    }
+  }
+
+  counts
+}
+
+// A jump takes one turn of the machine, as a stitch does.
+pub fn Counts.sewing_time(self, pace: Pace) -> Duration {
+  1m * (@stitches + @jumps) / pace.speed + pace.cut_time * @cuts + pace.color_time * @color_changes
+}

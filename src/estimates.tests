@@ -1,0 +1,30 @@
+import ./helpers { design_of, length }
+
+fn thread(text: Str) -> List<Text> {
+  thread_by_color(design_of(text), length("1/2mm")).map((color, mm) => "{color else "none"} {mm}")
+}
+
+test "a color's stitches and locks are added up, each time it's used" {
+  expect thread("color Red, stitch 6 8, color Blue, lock 0 2, color Red, stitch -4 0")
+    == ["Red 7", "Blue 1"]
+}
+
+test "stitches need no color, and a color that sews nothing isn't listed" {
+  expect thread("stitch 2 0, color Red, jump 5 5") == ["none 1"]
+}
+
+test "jumps take thread only if it's attached at both ends" {
+  expect thread("stitch 2 0, jump 6 0, jump 0 8, stitch 2 0") == ["none 7"]
+  expect thread("jump 9 9, stitch 2 0, cut, jump 6 8, stitch 2 0, jump 9 9") == ["none 2"]
+  expect thread("stitch 2 0, jump 6 8, color Red, stitch 2 0") == ["none 1", "Red 1"]
+}
+
+test "the first color isn't a change" {
+  expect Counts.of(design_of("jump 1 1, color A, lock 1 1, stitch 5 5, cut, color B, stitch 5 5"))
+    == Counts { stitches: 3, jumps: 1, cuts: 1, color_changes: 1 }
+}
+
+test "the time covers moves, cuts and color changes" {
+  counts = Counts { stitches: 1000, jumps: 200, cuts: 3, color_changes: 2 }
+  expect counts.sewing_time(Pace { speed: 800, cut_time: 5s, color_time: 30s }) == 165s
+}
