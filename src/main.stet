@@ -2,23 +2,28 @@ import cli
 import io
 import system
 import ./converting { OutsideHoop }
+import ./estimates { MovesPerMinute, Pace }
 import ./lengths { Hoop, Length }
 import ./machines { Limits, Machine }
 import ./scaling { FinishedSize, Scale }
 import ./stitch_lists { StitchList }
+import ./summaries
 
 // Converts a stitch list for a machine with another step size.
 // Write a LENGTH as 0.1mm, 3.5in or 1/6mm.
 data Options {
-  file: cli.FileOrDash?,  // the stitch list, or else standard input
-  out: cli.File?,         // where to write the new list, or else standard output
-  width: Length?,         // the finished width
-  height: Length?,        // the finished height. With --width, the design fits within both
-  step: Length,           // the machine's step
-  max_stitch: Length,     // its longest stitch
-  max_jump: Length?,      // its longest jump, or else --max-stitch
-  min_stitch: Length?,    // its shortest stitch, or else one step
-  hoop: Hoop,             // its sewing area, such as 130x180mm or 5x7in
+  file: cli.FileOrDash?,        // the stitch list, or else standard input
+  out: cli.File?,               // where to write the new list, or else standard output
+  width: Length?,               // the finished width
+  height: Length?,              // the finished height. With --width, the design fits within both
+  step: Length,                 // the machine's step
+  max_stitch: Length,           // its longest stitch
+  max_jump: Length?,            // its longest jump, or else --max-stitch
+  min_stitch: Length?,          // its shortest stitch, or else one step
+  hoop: Hoop,                   // its sewing area, such as 130x180mm or 5x7in
+  speed: MovesPerMinute = 800,  // its stitches a minute
+  cut_time: Duration = 5s,      // how long a thread cut takes
+  color_time: Duration = 30s,   // how long a color change takes
 }
 
 Options is cli.Cli {
@@ -60,6 +65,16 @@ fn read_input(file: Path?, out: Path?) -> List<u8> {
   io.reader_or_stdin(file).read_all()
 }
 
+fn write_output(out: Path?, list: StitchList, summary: [Text]) {
+  io.save_or_print(out, add => {
+    add(list.text())
+    for line in summary { add("# {line}\n") }
+  })
+
+  // The warnings would go unseen if they were only at the end of a file.
+  if out is not none or not Terminal.is_terminal(:output) { io.print_error(summary.join("\n")) }
+}
+
 fn run(options: Options) {
   machine = Machine(options.limits()) catch e { fail Failure { fault: :usage, message: e.message } }
   input = read_input(options.file?.path(), options.out?.path()) catch io.Error(e) {
@@ -79,8 +94,10 @@ fn run(options: Options) {
     fail Failure { fault: :design, message: hoop_message(e, machine.limits) }
   }
 
-  text = StitchList { step: options.step, design: conversion.design }.text()
-  io.save_or_print(options.out?.path(), add => add(text)) catch e {
+  pace = Pace { speed: options.speed, cut_time: options.cut_time, color_time: options.color_time }
+  summary = summaries.summarize(original.design, conversion, machine, pace)
+  list = StitchList { step: options.step, design: conversion.design }
+  write_output(options.out?.path(), list, summary) catch e {
     fail Failure { fault: :output, message: "couldn't write the new list: {e}" }
   }
 }

@@ -7,7 +7,7 @@ import server/scenarios {
 const leaf =
   "step 1/6mm\ncolor Green\nlock 3 0\nlock -3 0\nstitch 1 0\nstitch 59 0\nstitch 0 20\ncut\n"
 
-const converted_leaf = """
+const leaf_commands = """
   step 0.1mm
   color Green
   lock 5 0
@@ -18,6 +18,19 @@ const converted_leaf = """
   cut
 
   """
+
+const leaf_summary = """
+  Size: 10.00 x 3.30 mm
+  Start the needle at x -5.00 mm, y -1.65 mm from the hoop's center
+  5 stitches, 0 jumps, 1 cut, 0 color changes
+  Merged 1 tiny stitch, and added 1 move to divide long ones
+  Sewing time: about 0:00:05 at 800 stitches a minute
+  Thread: 0.014 m
+    Green  0.014 m
+
+  """
+
+const converted_leaf = leaf_commands + leaf_summary.lines().map(line => "# {line}\n").join("")
 
 const machine_options = "--step 0.1mm --max-stitch 7mm --min-stitch 0.3mm --hoop 4x4in"
 
@@ -31,7 +44,7 @@ fn refusal(exit_code: u8, message: Str) -> CommandResult {
 
 test "a list is read from a file or from standard input" with scenarios {
   with_tool(() => {
-    expected = CommandResult { stdout: converted_leaf }
+    expected = CommandResult { stdout: converted_leaf, stderr: leaf_summary }
     expect run_command("leaf {machine_options}") == expected
     expect run_command(machine_options, input: leaf) == expected
     expect run_command("- {machine_options}", input: leaf) == expected
@@ -57,9 +70,20 @@ test "by default, jumps have the stitch's limit and only repeats are merged" wit
   })
 }
 
+test "the machine's pace sets the sewing time" with scenarios {
+  with_tool(() => {
+    pace = "--speed 60 --cut-time 10s --color-time 2m"
+    expect run_command("{machine_options} {pace}", input: "{leaf}color Red\n").stderr
+      .contains("about 0:02:15 at 60 stitches a minute")
+    for bad in ["--speed 0", "--cut-time=-1s"] {
+      expect run_command("leaf {machine_options} {bad}").exit_code == 2
+    }
+  })
+}
+
 test "--out saves the list" with scenarios {
   with_tool(() => {
-    expect run_command("leaf {machine_options} -o new") == CommandResult {}
+    expect run_command("leaf {machine_options} -o new") == CommandResult { stderr: leaf_summary }
     expect read_file("new") == converted_leaf
   })
 }

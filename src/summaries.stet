@@ -1,0 +1,108 @@
+// What the person at the machine needs to know about a converted design.
+import unicode
+import ./bounds { Bounds }
+import ./converting { Conversion }
+import ./designs { Design }
+import ./estimates { Counts, Pace }
+import ./lengths { Length }
+import ./machines { Machine }
+import ./scaling
+
+pub fn summarize(
+  original: Design,
+  conversion: Conversion,
+  machine: Machine,
+  pace: Pace,
+) -> List<Text> {
+  design = conversion.design
+  step = machine.limits.step
+  counts = Counts.of(design)
+  lines: List<Text> = [
+    size_line(design, step),
+    start_line(design, step),
+    counts_line(counts),
+    changes_line(conversion),
+    "Sewing time: about {clock_time(counts.sewing_time(pace))} at {pace.speed} stitches a minute",
+  ]
+  lines + thread_lines(design, step) + warnings(original, conversion, machine)
+}
+
+fn size_line(design: Design, step: Length) -> Text {
+  sewn = scaling.sewn_bounds(design) else panic("a design with no stitches can't be scaled")
+  "Size: {step.format_mm(sewn.width())} x {step.format_mm(sewn.height())} mm"
+}
+
+// Says where to start so that the needle's travel is centered, and so is inside the hoop.
+fn start_line(design: Design, step: Length) -> Text {
+  travel = Bounds.around(design.positions)
+  x = step.format_mm(-(travel.low.x + travel.high.x), divisor: 2)
+  y = step.format_mm(-(travel.low.y + travel.high.y), divisor: 2)
+  "Start the needle at x {x} mm, y {y} mm from the hoop's center"
+}
+
+fn counts_line(counts: Counts) -> Text {
+  moves = "{counts.stitches.with_noun("stitch", "stitches")}, {counts.jumps.with_noun("jump")}"
+  "{moves}, {counts.cuts.with_noun("cut")}, {counts.color_changes.with_noun("color change")}"
+}
+
+fn changes_line(conversion: Conversion) -> Text {
+  kept = conversion.indexes.count(index => index is not none)
+  merged = (conversion.indexes.size - kept).with_noun("tiny stitch", "tiny stitches")
+  added = (conversion.design.commands.size - kept).with_noun("move")
+  "Merged {merged}, and added {added} to divide long ones"
+}
+
+fn clock_time(time: Duration) -> Text {
+  seconds = (time + 500ms) / 1s
+  "{seconds / 3600}:{(seconds / 60 % 60).zero_pad(2)}:{(seconds % 60).zero_pad(2)}"
+}
+
+fn thread_lines(design: Design, step: Length) -> List<Text> {
+  totals = estimates.thread_by_color(design, step)
+  rows: List<List<Text>> = totals.map((color, mm) => [color else "(no color)", meters(mm)])
+  heading: List<Text> = ["Thread: {meters(totals.values().sum())}"]
+  heading + unicode.format_table(rows, [:left, :right]).lines().map(row => "  {row}")
+}
+
+fn meters(mm: F64) -> Text { "{(mm / 1000.0).to_fixed(3)} m" }
+
+fn warnings(original: Design, conversion: Conversion, machine: Machine) -> List<Text> {
+  var lines = List<Text>()
+  short = short_stitch_count(conversion.design, machine)
+  if short > 0 {
+    lines.push(
+      "Warning: {short.with_noun("stitch", "stitches")} under the shortest couldn't be merged"
+    )
+  }
+
+  collapsed = collapsed_lock_count(original, conversion)
+  if collapsed > 0 {
+    locks = collapsed.with_noun("locking stitch", "locking stitches")
+    lines.push("Warning: {locks} shrank to no length, and may not hold")
+  }
+
+  lines
+}
+
+// A lock is meant to be short, and a run's first stitch only puts the needle in.
+fn short_stitch_count(design: Design, machine: Machine) -> Int {
+  var count = 0, is_in_run = false
+  for command in design.commands {
+    if is_in_run and command is :move(:stitch, offset) and machine.is_tiny(offset) { count += 1 }
+    is_in_run = command.is_sewn()
+  }
+
+  count
+}
+
+fn collapsed_lock_count(original: Design, conversion: Conversion) -> Int {
+  var count = 0
+  for at, command in original.commands {
+    if command is :move(:lock, offset) and offset.length_squared() > 0 {
+      index = conversion.indexes[at] else panic("a lock is never merged")
+      if conversion.design.commands[index].offset().length_squared() == 0 { count += 1 }
+    }
+  }
+
+  count
+}
