@@ -1,4 +1,5 @@
-import ./helpers { design_of, usual_limits }
+import ./helpers { design_of, length, usual_limits }
+import ./lengths { Hoop }
 import ./stitch_lists
 
 const same_size = Scale { numerator: 1, denominator: 1 }
@@ -47,4 +48,58 @@ test "the start and the jumps have to be in the hoop too" {
 test "a huge jump is refused before it's divided" {
   scale = Scale { numerator: each(1, 1000), denominator: 1 }
   expect converted("jump 1000000000000000000 0", scale) fails OutsideHoop { .. }
+}
+
+// The rest tries generated designs, for what the claims leave out.
+type Nudge = Int where -6 <= it <= 6
+type Factor = Int where 1 <= it <= 9
+type Action = tiny(Nudge, Nudge) | move(Kind, i8, i8) | cut | color
+
+fn design_from(actions: [Action]) -> Design {
+  lines: List<Text> = actions.map(action => match action {
+    :tiny(dx, dy) => "stitch {dx} {dy}"
+    :move(kind, dx, dy) => "{kind.name} {dx} {dy}"
+    :cut => "cut"
+    :color => "color Red"
+  })
+
+  design_of(lines.join(", "))
+}
+
+test "a design is refused only if it doesn't fit" (
+  actions: List<Action>,
+  up: Factor,
+  down: Factor,
+) {
+  design = design_from(actions)
+  xs = design.positions.map(point => (F64(point.x * up) / F64(down) + 0.5).floor())
+  ys = design.positions.map(point => (F64(point.y * up) / F64(down) + 0.5).floor())
+  fits = xs.all(a => xs.all(b => a - b <= 1000.0)) and ys.all(a => ys.all(b => a - b <= 2000.0))
+  scale = Scale { numerator: up, denominator: down }
+  if fits {
+    _ = convert(design, scale, Machine(usual_limits()))
+  } else {
+    expect convert(design, scale, Machine(usual_limits())) fails OutsideHoop { .. }
+  }
+}
+
+test "cuts and color changes happen where they did" (actions: List<Action>) {
+  original = design_from(actions)
+  conversion = convert(original, same_size, roomy_machine())
+  for at, command in original.commands {
+    if command is :move(_, _) { continue }
+    index = conversion.indexes[at] else panic("only a stitch is merged")
+    expect conversion.design.positions[index] == original.positions[at]
+  }
+}
+
+test "within a run, only the last stitch can be left tiny" (moves: List<(Nudge, Nudge)>) {
+  original = design_from(moves.map(((dx, dy)) => Action.tiny(dx, dy)))
+  commands = convert(original, same_size, roomy_machine()).design.commands
+  for at in 1..commands.size - 1 { expect commands[at].offset().length_squared() >= 3 * 3 }
+}
+
+fn roomy_machine() -> Machine {
+  side = length("1000000mm")
+  Machine(Limits { ..usual_limits(), hoop: Hoop { width: side, height: side } })
 }

@@ -23,3 +23,14 @@ test "rounding doesn't push a piece over the limit" {
 test "one diagonal step is enough to go anywhere" {
   expect pieces_of(3, -2, 2) == [(1, -1), (1, 0), (1, -1)]
 }
+
+test "stops are evenly spread along the move, and none is repeated" (x: i8, y: i8, extra: u8) {
+  stops = divide(origin, Point { x, y }, 2 + i128(extra))
+  pieces = stops.size - 1
+  for done, stop in stops {
+    expect 2 * (stop.x * pieces - x * done).abs() <= pieces
+    expect 2 * (stop.y * pieces - y * done).abs() <= pieces
+  }
+
+  expect pieces == 1 or Set.of(stops).size == stops.size
+}
