@@ -57,12 +57,21 @@ fn Options.limits(self) -> Limits {
 }
 
 fn read_input(file: Path?, out: Path?) -> List<u8> {
-  // Converting loses detail, so the original must never be replaced.
-  if file is some(input) and out is some(output) and io.is_same_file(input, output) {
-    fail Failure { fault: :usage, message: "--out would replace the original list" }
+  if file is some(path) {
+    if io.stat(path) is some(original) { refuse_to_replace(original, out) }
+    return io.reader(path).read_all()
   }
 
-  io.reader_or_stdin(file).read_all()
+  redirected = io.open_stdin() else return io.read_stdin()
+  refuse_to_replace(redirected.stat(), out)
+  redirected.read_all()
+}
+
+// Converting loses detail, so the original must never be replaced.
+fn refuse_to_replace(original: io.Stat, out: Path?) {
+  if out is some(path) and io.stat(path) is some(existing) and existing.is_same_file(original) {
+    fail Failure { fault: :usage, message: "--out would replace the original list" }
+  }
 }
 
 fn write_output(out: Path?, list: StitchList, summary: [Text]) {

@@ -9,14 +9,19 @@ printf 'step 0.1mm\nstitch 50 0\nstitch 50 0\ncut\n' > expected
 "$PROGRAM" in $machine -o new
 grep -v '^#' new | diff expected -
 
-# A link to the original is still the original.
+expect_original_kept() {
+  code=0
+  "$PROGRAM" $machine "$@" 2> err || code=$?
+  test "$code" = 2
+  grep -q 'would replace the original' err
+  diff original in
+}
+
 cp in original
 ln -s in link
-code=0
-"$PROGRAM" in $machine -o link 2> err || code=$?
-test "$code" = 2
-grep -q 'would replace the original' err
-diff original in
+expect_original_kept in -o link
+expect_original_kept -o in < in
+"$PROGRAM" $machine < in | diff new -
 
 "$PROGRAM" --help > help
 grep -q -- --hoop help
