@@ -13,3 +13,18 @@
 4. Merging doesn't eat my design: a stitch only goes if one that's kept is closer to it than the shortest stitch.
 5. I never get a list that doesn't fit my hoop.
 6. A jump is never sewn, and a stitch never becomes a jump.
+
+## Other rules
+- The finished size spans both ends of every stitch and lock. The hoop also has to hold the start and the jumps. Both are measured before merging, and the summary's size after it.
+- A design that doesn't fit is refused, and never shrunk or turned.
+- A position that's halfway between two steps goes to the higher one.
+- A stitch is tiny if it's under the shortest stitch on the new grid, measured from the last one that's kept.
+- The first and last stitches of a run, and the stitch that a lock starts from, are never merged. Those that lead up to a last stitch, and are too close to it, are merged into it.
+- The longest stitch wins over the shortest, so dividing can leave short pieces if the two are close. The summary warns of them.
+- An added stitch is within half a step, on each axis, of the line between its move's rounded ends.
+- A long lock is divided into plain stitches and one last lock.
+- A lock that rounds to no length is written as `lock 0 0`, and the summary warns that it may not hold.
+- Thread that isn't cut counts as a straight float across jumps. Colors with exactly the same name are added together.
+- A jump takes as long as a stitch. A `color` line takes no time before the first stitch, and after it counts as a change even if the name is the same.
+- The summary is also printed on standard error, unless the list itself is going to the terminal. The original's comments aren't copied.
+- To keep the arithmetic exact, a length has at most six decimals, and a position is at most 10^18 steps from the start. A move limit has to allow one diagonal step.
