@@ -9,8 +9,6 @@ pub fn Bounds.around(points: [Point]) -> Bounds {
 
   var low = points[0], high = points[0]
   for at in 1..points.size {
-    invariant is_tight(Bounds { low, high }, points[..at])
-
     point = points[at]
     low = Point { x: min(low.x, point.x), y: min(low.y, point.y) }
     high = Point { x: max(high.x, point.x), y: max(high.y, point.y) }

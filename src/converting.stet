@@ -34,9 +34,12 @@ pub fn convert(original: Design, scale: Scale, machine: Machine) -> Conversion {
   for at, command in original.commands {
     invariant conversion.indexes.size == at
     invariant every i, index in conversion.indexes { (index is none) == (hosts[i] != i) }
-    invariant conversion.keeps_register(original, scale) and conversion.keeps_order()
-    invariant conversion.adds_only_pieces()
-    invariant keeps_move_limits(conversion.design.commands, machine.limits)
+
+    // The rules already hold for the part that's done.
+    invariant conversion.keeps_register(original, scale)
+      and conversion.keeps_order()
+      and conversion.adds_only_pieces()
+      and keeps_move_limits(conversion.design.commands, machine.limits)
     invariant every point in conversion.design.positions { travel.holds(point) }
     invariant every i, index in conversion.indexes {
       if index is some(j) and original.commands[i] is :move(_, _) {

@@ -114,7 +114,7 @@ fn run(options: Options) {
 fn hoop_message(outside: OutsideHoop, limits: Limits) -> Text {
   travel = outside.travel else return "the design is far too large for the hoop"
 
-  // Rounding the two apart keeps a near miss from looking like a fit.
+  // The design is rounded up and the hoop down, so that a near miss doesn't look like a fit.
   width = limits.step.format_mm(travel.width(), :ceiling)
   height = limits.step.format_mm(travel.height(), :ceiling)
   hoop = "{limits.hoop.width.format_mm(1, :floor)} x {limits.hoop.height.format_mm(1, :floor)} mm"
