@@ -14,6 +14,9 @@ pub fn summarize(
   machine: Machine,
   pace: Pace,
 ) -> List<Text> {
+  // A list with no stitches is refused when it's scaled.
+  require conversion.design.commands.any(command => command.is_sewn())
+
   design = conversion.design
   step = machine.limits.step
   counts = Counts.of(design)
