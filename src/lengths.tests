@@ -9,6 +9,24 @@ test "inches, decimals and fractions are read exactly" {
   expect reprinted("787.000001in") == "99949000127/5000000mm"
 }
 
+// Up to 20 meters, in either unit.
+type Millionths = Int where 1 <= it <= 787_000_000
+
+test "any decimal is read exactly" (millionths: Millionths, is_inches: Bool) {
+  (suffix, tenths_of_mm) = if is_inches { ("in", 254) } else { ("mm", 10) }
+  text = "{millionths / 1_000_000}.{(millionths % 1_000_000).zero_pad(6)}{suffix}"
+  length = Length.read(text) else panic("{text} can't be read")
+  expect length.numerator * 10_000_000 == millionths * tenths_of_mm * length.denominator
+}
+
+test "any fraction is read exactly" (above: u16, below: u16, is_inches: Bool) {
+  (suffix, tenths_of_mm) = if is_inches { ("in", 254) } else { ("mm", 10) }
+  (numerator, denominator) = (1 + Int(above), 1 + Int(below))
+  text = "{numerator}/{denominator}{suffix}"
+  length = Length.read(text) else panic("{text} can't be read")
+  expect length.numerator * denominator * 10 == numerator * tenths_of_mm * length.denominator
+}
+
 test "a length needs a unit and a positive number that can be held exactly" {
   expect Length.read(each("", "4", "mm", "4cm", "0mm", "-1mm", "1/0mm", "-1/-6mm", "1/mm")) is none
   expect Length.read(each("0.0000001mm", "9000000000000in", "1/9000000000000000mm")) is none

@@ -1,7 +1,7 @@
 // Puts a design's positions on a machine's grid. Each one is measured from the start and rounded
 // once, in exact arithmetic, so no error is passed on to the next.
 import big
-import ./bounds { Bounds }
+import ./bounds { Bounds, is_tight }
 import ./designs { Coordinate, Design, Point }
 import ./lengths { Length, Term }
 import ./stitch_lists { StitchList }
@@ -22,6 +22,9 @@ pub table Unscalable | message: Str {
 // Returns the largest scale at which what's sewn is within the finished size. If no size is given,
 // the design keeps its own.
 pub fn Scale.for_size(list: StitchList, size: FinishedSize, machine_step: Length) -> Scale {
+  claim if succeeds { result.gives_size(list, size, machine_step) }
+  claim succeeds == is_scalable(list, size)
+
   sewn = sewn_bounds(list.design) else fail Unscalable.nothing_sewn
   if size.width is none and size.height is none {
     step = list.step else fail Unscalable.no_size
@@ -57,12 +60,67 @@ fn Scale.is_below(self, other: Scale) -> Bool {
 
 // Returns the bounds of both ends of every stitch, so that stray jumps don't count toward the size.
 pub fn sewn_bounds(design: Design) -> Bounds? {
+  claim (result is none) == stitch_ends(design).is_empty()
+  claim if result is some(sewn) { is_tight(sewn, stitch_ends(design)) }
+
   var ends = List<Point>()
   for at, command in design.commands {
+    invariant ends == range_list(0, at).flat_map(i => ends_of(design, i))
+
     if command.is_sewn() { ends.extend(design.positions[at..at + 2]) }
   }
 
   if ends.is_empty() { none } else { Bounds.around(ends) }
+}
+
+// Both ends of every stitch and lock.
+pub spec fn stitch_ends(design: Design) -> [Point] {
+  range_list(0, design.commands.size).flat_map(at => ends_of(design, at))
+}
+
+spec fn ends_of(design: Design, at: Int) -> [Point] {
+  if design.commands.get(at) is some(:move(:stitch | :lock, _)) {
+    design.positions[at..at + 2]
+  } else {
+    []
+  }
+}
+
+// This is above, at or below 0 as `steps` of the design come out longer than `side` on the machine,
+// as long, or shorter. The fractions are multiplied out. A side that isn't given has no limit.
+pub spec fn Scale.overshoot(self, steps: Int, machine_step: Length, side: Length?) -> Int {
+  length = side else return -1
+  steps * @numerator * machine_step.numerator * length.denominator
+    - length.numerator * @denominator * machine_step.denominator
+}
+
+// What's sewn is exactly as long as one side that was given, and no longer than the other. With no
+// size, a step of the design is as long as its list says.
+pub spec fn Scale.gives_size(
+  self,
+  list: StitchList,
+  size: FinishedSize,
+  machine_step: Length,
+) -> Bool {
+  if size.width is none and size.height is none {
+    return @overshoot(1, machine_step, list.step) == 0
+  }
+
+  any sewn: Bounds {
+    across = @overshoot(sewn.high.x - sewn.low.x, machine_step, size.width)
+    down = @overshoot(sewn.high.y - sewn.low.y, machine_step, size.height)
+    is_tight(sewn, stitch_ends(list.design)) and max(across, down) == 0
+  }
+}
+
+// A list needs stitches, and either a step of its own or some length along a side that was given.
+pub spec fn is_scalable(list: StitchList, size: FinishedSize) -> Bool {
+  any sewn: Bounds {
+    is_tight(sewn, stitch_ends(list.design))
+      and ((size.width is none and size.height is none and list.step is not none)
+        or (size.width is not none and sewn.low.x < sewn.high.x)
+        or (size.height is not none and sewn.low.y < sewn.high.y))
+  }
 }
 
 // Says that |placed - original * scale| <= 1/2, with the fractions multiplied out.

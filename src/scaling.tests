@@ -1,3 +1,4 @@
+import ./designs { Kind }
 import ./helpers { length }
 
 // It sews 40 by 10 steps, and then jumps far away.
@@ -32,6 +33,29 @@ test "a straight line can only be sized along its length" {
 test "a list needs stitches and a size" {
   expect corner(each("", "step 1mm\njump 1 1\ncut"), FinishedSize {}) fails :nothing_sewn
   expect corner("stitch 1 1", FinishedSize {}) fails :no_size
+}
+
+test "a stitch's start counts toward the size, and so does a lock" {
+  text = "jump 100 0\nlock -30 0\njump -10 0\nstitch 0 5"
+  expect corner(text, FinishedSize { width: length("8mm") }) == Point { x: 80, y: 20 }
+}
+
+test "on the machine's grid, a design is within a step of its finished width" (
+  moves: List<(Kind, i8)>,
+  width_mm: u8,
+) {
+  var design = Design(), x = 0, sewn_xs = List<Coordinate>()
+  for (kind, dx) in moves + [(Kind.stitch, i8(1))] {
+    if kind is not :jump { sewn_xs.extend([x, x + dx]) }
+    x += dx
+    design.move_to(kind, Point { x, y: 0 })
+  }
+
+  size = FinishedSize { width: Length { numerator: 1 + Int(width_mm) } }
+  scale = Scale.for_size(StitchList { step: none, design }, size, length("0.7mm"))
+  placed = sewn_xs.filter_map(each_x => scale.place(Point { x: each_x, y: 0 })?.x).sorted()
+  tenths_of_mm = 7 * (placed[sewn_xs.size - 1] - placed[0])
+  expect (tenths_of_mm - 10 * (1 + Int(width_mm))).abs() < 7
 }
 
 test "ties go the same way on both sides of the start" {
