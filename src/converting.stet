@@ -21,6 +21,7 @@ pub fn convert(original: Design, scale: Scale, machine: Machine) -> Conversion {
     result.merges_only_tiny_stitches(original, scale, machine.limits)
   }
 
+  claim if succeeds { result.keeps_run_ends(original) }
   claim if succeeds { result.adds_only_pieces() }
   claim if succeeds { keeps_move_limits(result.design.commands, machine.limits) }
   claim if succeeds { fits_hoop(result.design.positions, machine.limits) }
@@ -34,6 +35,9 @@ pub fn convert(original: Design, scale: Scale, machine: Machine) -> Conversion {
   for at, command in original.commands {
     invariant conversion.indexes.size == at
     invariant every i, index in conversion.indexes { (index is none) == (hosts[i] != i) }
+    invariant if at == 0 or hosts[at - 1] == at - 1 {
+      is_in_register(conversion.design.end(), original.positions[at], scale)
+    }
 
     // The rules already hold for the part that's done.
     invariant conversion.keeps_register(original, scale)
@@ -48,6 +52,8 @@ pub fn convert(original: Design, scale: Scale, machine: Machine) -> Conversion {
     }
 
     if hosts[at] == at {
+      // A move between two points of the rectangle stays inside it.
+      prove travel.holds(conversion.design.end()) and travel.holds(placed[at + 1])
       append(edit conversion.design, command, placed[at + 1], machine)
       conversion.indexes.push(conversion.design.commands.size - 1)
     } else {
@@ -75,10 +81,13 @@ fn append(edit design: Design, command: Command, target: Point, machine: Machine
   claim (old design.positions).is_prefix_of(design.positions)
   claim design.commands.size > old design.commands.size
   claim is_same_action(design.commands[design.commands.size - 1], command)
+  claim every at in old design.positions.size..design.positions.size {
+    is_between(design.positions[at], (old design).end(), target)
+  }
+
   claim design.end() == if command is :move(_, _) { target } else { (old design).end() }
   claim every j in old design.commands.size..design.commands.size {
-    is_between(design.positions[j + 1], (old design).end(), target)
-      and is_allowed(design.commands[j], machine.limits)
+    is_allowed(design.commands[j], machine.limits)
       and (j == design.commands.size - 1 or is_piece(design.commands, j))
   }
 
@@ -107,16 +116,14 @@ fn piece_kind(kind: Kind) -> Kind {
   if kind.is_sewn { :stitch } else { :jump }
 }
 
-// Each command that's kept does what it did, and each move ends within half a step of its true
-// position.
+// Each command that's kept does what it did, and leaves the needle within half a step of its true
+// position. A cut or a color change doesn't move the needle, so that's also where it happens.
 pub spec fn Conversion.keeps_register(self, original: Design, scale: Scale) -> Bool {
   @indexes.size <= original.commands.size and every i, index in @indexes {
     if index is some(j) {
       j < @design.commands.size
         and is_same_action(@design.commands[j], original.commands[i])
-        and if original.commands[i] is :move(_, _) {
-          is_in_register(@design.positions[j + 1], original.positions[i + 1], scale)
-        }
+        and is_in_register(@design.positions[j + 1], original.positions[i + 1], scale)
     }
   }
 }
@@ -149,6 +156,16 @@ pub spec fn Conversion.merges_only_tiny_stitches(
           }
       }
     }
+  }
+}
+
+// A run keeps its first and last stitches, and a lock keeps the stitch that it starts from.
+pub spec fn Conversion.keeps_run_ends(self, original: Design) -> Bool {
+  every i, index in @indexes {
+    starts_run = original.commands.get(i - 1) is not some(:move(:stitch | :lock, _))
+    ends_run = original.commands.get(i + 1) is not some(:move(:stitch | :lock, _))
+    starts_lock = original.commands.get(i + 1) is some(:move(:lock, _))
+    if starts_run or ends_run or starts_lock { index is not none }
   }
 }
 

@@ -32,6 +32,13 @@ test "locks, cuts and colors stay when the design shrinks to a dot" {
     == "color A, lock 0 0, lock 0 0, cut, cut, color A, color B"
 }
 
+test "a run's ends stay, however tiny" {
+  for ending in ["cut", "color Red", "jump 9 9", "lock 1 0"] {
+    expect converted("jump 9 0, stitch 1 0, stitch 9 0, stitch 1 0, {ending}")
+      == "jump 9 0, stitch 1 0, stitch 10 0, {ending}"
+  }
+}
+
 test "a design may fill the hoop, but not pass it by a step" {
   _ = converted("jump -400 -900, stitch 1000 2000")
   expect converted("jump -400 -900, stitch {each("1001 2000", "1000 2001")}") fails OutsideHoop {
