@@ -1,7 +1,7 @@
 // Converts a design for a machine. The claims on `convert` are the rules in NOTES.md.
 import ./bounds { Bounds }
 import ./designs { Command, Design, Kind, Point }
-import ./dividing { divide, is_between }
+import ./dividing { divide, is_between, is_division }
 import ./machines { Limits, Machine }
 import ./merging { find_hosts, is_one_run }
 import ./scaling { Scale, is_in_register }
@@ -23,6 +23,7 @@ pub fn convert(original: Design, scale: Scale, machine: Machine) -> Conversion {
 
   claim if succeeds { result.keeps_run_ends(original) }
   claim if succeeds { result.adds_only_pieces() }
+  claim if succeeds { result.follows_moves(machine) }
   claim if succeeds { keeps_move_limits(result.design.commands, machine.limits) }
   claim if succeeds { fits_hoop(result.design.positions, machine.limits) }
 
@@ -44,6 +45,12 @@ pub fn convert(original: Design, scale: Scale, machine: Machine) -> Conversion {
       and conversion.keeps_order()
       and conversion.adds_only_pieces()
       and keeps_move_limits(conversion.design.commands, machine.limits)
+    invariant count_written(conversion.indexes) == conversion.design.commands.size
+    invariant every i in 0..=at {
+      0 <= count_written(conversion.indexes[..i]) <= conversion.design.commands.size
+    }
+
+    invariant conversion.follows_moves(machine)
     invariant every point in conversion.design.positions { travel.holds(point) }
     invariant every i, index in conversion.indexes {
       if index is some(j) and original.commands[i] is :move(_, _) {
@@ -85,6 +92,7 @@ fn append(edit design: Design, command: Command, target: Point, machine: Machine
     is_between(design.positions[at], (old design).end(), target)
   }
 
+  claim is_written_in(design, old design.commands.size, design.commands.size - 1, machine)
   claim design.end() == if command is :move(_, _) { target } else { (old design).end() }
   claim every j in old design.commands.size..design.commands.size {
     is_allowed(design.commands[j], machine.limits)
@@ -99,6 +107,7 @@ fn append(edit design: Design, command: Command, target: Point, machine: Machine
     invariant before.commands.is_prefix_of(design.commands)
     invariant before.positions.is_prefix_of(design.positions)
     invariant design.end() == stops[at - 1]
+    invariant design.positions[before.commands.size..] == stops[..at]
     invariant every j in before.commands.size..design.commands.size {
       is_between(design.positions[j + 1], before.end(), target)
         and is_allowed(design.commands[j], machine.limits)
@@ -172,6 +181,31 @@ pub spec fn Conversion.keeps_run_ends(self, original: Design) -> Bool {
 pub spec fn Conversion.adds_only_pieces(self) -> Bool {
   every j in 0..@design.commands.size {
     is_piece(@design.commands, j) or any index in @indexes { index is some(kept) and kept == j }
+  }
+}
+
+// All that's added between two kept commands lies on the second one's move.
+pub spec fn Conversion.follows_moves(self, machine: Machine) -> Bool {
+  every i, index in @indexes {
+    if index is some(last) {
+      is_written_in(@design, count_written(@indexes[..i]), last, machine)
+    }
+  }
+}
+
+// The number of new commands that were written for these original ones.
+pub spec fn count_written(indexes: [Size?]) -> Int {
+  claim result >= 0
+
+  latest = indexes.last() else return 0
+  if latest is some(j) { j + 1 } else { count_written(indexes[..indexes.size - 1]) }
+}
+
+// Says that the commands from `first` to `last` are one move's pieces, or else a single command.
+pub spec fn is_written_in(design: Design, first: Int, last: Int, machine: Machine) -> Bool {
+  0 <= first <= last < design.commands.size and match design.commands[last] {
+    :move(kind, _) => is_division(design.positions[first..last + 2], machine.reach(kind))
+    else => first == last
   }
 }
 

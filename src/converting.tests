@@ -22,6 +22,11 @@ test "each kind of move is divided by its own limit" {
     == "jump 100 0, jump 100 0, stitch -40 0, stitch -40 0, stitch -40 0, stitch 0 30, lock 0 30"
 }
 
+test "a slanted move is divided along its line, and one at the limit is left whole" {
+  expect converted("stitch 100 -40, stitch -30 40")
+    == "stitch 33 -13, stitch 34 -14, stitch 33 -13, stitch -30 40"
+}
+
 test "a stitch that merging makes too long is divided" {
   expect converted("stitch 9 0, stitch 2 0, stitch 50 0") == "stitch 9 0, stitch 26 0, stitch 26 0"
 }
