@@ -1,6 +1,6 @@
 // Converts a design for a machine. The claims on `convert` are the rules in NOTES.md.
 import ./bounds { Bounds }
-import ./designs { Command, Design, Kind, Point }
+import ./designs { Command, Design, Kind, Point, origin }
 import ./dividing { divide, is_between, is_division }
 import ./machines { Limits, Machine }
 import ./merging { find_hosts, is_one_run }
@@ -22,6 +22,7 @@ pub fn convert(original: Design, scale: Scale, machine: Machine) -> Conversion {
   }
 
   claim if succeeds { result.keeps_run_ends(original) }
+  claim if succeeds { result.merges_tiny_stitches(original, machine.limits) }
   claim if succeeds { result.adds_only_pieces() }
   claim if succeeds { result.follows_moves(machine) }
   claim if succeeds { keeps_move_limits(result.design.commands, machine.limits) }
@@ -32,6 +33,9 @@ pub fn convert(original: Design, scale: Scale, machine: Machine) -> Conversion {
   if not machine.has_room(travel.width(), travel.height()) { fail OutsideHoop { travel } }
 
   hosts = find_hosts(original.commands, placed[1..], machine)
+
+  // The needle starts inside the rectangle.
+  prove placed[0] == origin
   var conversion = Conversion { design: Design(), indexes: [] }
   for at, command in original.commands {
     invariant conversion.indexes.size == at
@@ -51,6 +55,11 @@ pub fn convert(original: Design, scale: Scale, machine: Machine) -> Conversion {
     }
 
     invariant conversion.follows_moves(machine)
+    invariant conversion.merges_tiny_stitches(original, machine.limits)
+    invariant if at > 0 and hosts[at - 1] < at and original.commands[at - 1] is :move(_, _) {
+      conversion.design.end() == placed[hosts[at - 1] + 1]
+    }
+
     invariant every point in conversion.design.positions { travel.holds(point) }
     invariant every i, index in conversion.indexes {
       if index is some(j) and original.commands[i] is :move(_, _) {
@@ -168,13 +177,31 @@ pub spec fn Conversion.merges_only_tiny_stitches(
   }
 }
 
-// A run keeps its first and last stitches, and a lock keeps the stitch that it starts from.
+// A run's first and last stitches, and the stitch that a lock starts from, hold the thread in
+// place.
+spec fn is_run_end(commands: [Command], at: Int) -> Bool {
+  starts_run = commands.get(at - 1) is not some(:move(:stitch | :lock, _))
+  ends_run = commands.get(at + 1) is not some(:move(:stitch | :lock, _))
+  starts_lock = commands.get(at + 1) is some(:move(:lock, _))
+  starts_run or ends_run or starts_lock
+}
+
 pub spec fn Conversion.keeps_run_ends(self, original: Design) -> Bool {
   every i, index in @indexes {
-    starts_run = original.commands.get(i - 1) is not some(:move(:stitch | :lock, _))
-    ends_run = original.commands.get(i + 1) is not some(:move(:stitch | :lock, _))
-    starts_lock = original.commands.get(i + 1) is some(:move(:lock, _))
-    if starts_run or ends_run or starts_lock { index is not none }
+    if is_run_end(original.commands, i) { index is not none }
+  }
+}
+
+// Any other plain stitch is only kept if it isn't tiny, before it's divided.
+pub spec fn Conversion.merges_tiny_stitches(self, original: Design, limits: Limits) -> Bool {
+  every i, index in @indexes {
+    if index is some(last)
+        and original.commands.get(i) is some(:move(:stitch, _))
+        and not is_run_end(original.commands, i) {
+      @design.positions.get(count_written(@indexes[..i])) is some(start)
+        and @design.positions.get(last + 1) is some(end)
+        and not limits.is_tiny(end.x - start.x, end.y - start.y)
+    }
   }
 }
 

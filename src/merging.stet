@@ -8,12 +8,27 @@ pub fn find_hosts(commands: [Command], ends: [Point], machine: Machine) -> List<
   require ends.size == commands.size
   claim are_hosts(result, commands, ends, machine.limits)
 
+  // A stitch that's merged backward goes into the last one that's kept.
+  claim every at, host in result {
+    if host < at { result[at - 1] == host }
+  }
+
+  // One that could be merged is only kept if it's long enough, measured from there.
+  claim every at, host in result {
+    if host == at and is_mergeable(commands, at) {
+      is_long_enough(at, result[at - 1], ends, machine.limits)
+    }
+  }
+
   var hosts: List<Size> = List.filled_by(commands.size, at => at)
 
   // A run's last stitch has to stay, so it first takes in those that would leave it tiny.
   for at in reverse 0..commands.size {
     invariant are_hosts(hosts, commands, ends, machine.limits)
     invariant every i, host in hosts { host == i or not is_mergeable(commands, host) }
+    invariant every i, host in hosts {
+      host == i or (i >= at and host > i and hosts[i + 1] == host)
+    }
 
     if not is_mergeable(commands, at) { continue }
     next = hosts[at + 1]
@@ -26,6 +41,19 @@ pub fn find_hosts(commands: [Command], ends: [Point], machine: Machine) -> List<
   for at in 0..commands.size {
     invariant are_hosts(hosts, commands, ends, machine.limits)
     invariant every i, host in hosts { host == i or host < at or not is_mergeable(commands, host) }
+    invariant every i, host in hosts {
+      if host > i { hosts[i + 1] == host and not is_mergeable(commands, host) }
+    }
+
+    invariant every i, host in hosts {
+      if host < i { i < at and hosts[i - 1] == host }
+    }
+
+    invariant every i in 0..at {
+      if hosts[i] == i and is_mergeable(commands, i) {
+        is_long_enough(i, hosts[i - 1], ends, machine.limits)
+      }
+    }
 
     if hosts[at] != at or not is_mergeable(commands, at) { continue }
     previous = hosts[at - 1]
@@ -55,6 +83,11 @@ pub spec fn are_hosts(hosts: [Size], commands: [Command], ends: [Point], limits:
         and is_one_run(commands, at, host)
     }
   }
+}
+
+pub spec fn is_long_enough(at: Int, previous: Int, ends: [Point], limits: Limits) -> Bool {
+  0 <= previous < at < ends.size
+    and not limits.is_tiny(ends[at].x - ends[previous].x, ends[at].y - ends[previous].y)
 }
 
 pub spec fn is_one_run(commands: [Command], a: Int, b: Int) -> Bool {
