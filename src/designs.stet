@@ -1,7 +1,7 @@
 // A design is a list of commands with relative moves, and the positions that those add up to.
 
 // The range is what lets two coordinates be subtracted in an Int, and multiplied in an i128.
-const reach = 1_000_000_000_000_000_000
+pub const reach = 1_000_000_000_000_000_000
 
 pub type Coordinate = Int where -reach <= it <= reach
 pub type Delta = Int where -2 * reach <= it <= 2 * reach

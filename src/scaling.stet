@@ -2,7 +2,7 @@
 // once, in exact arithmetic, so no error is passed on to the next.
 import big
 import ./bounds { Bounds, is_tight }
-import ./designs { Coordinate, Design, Point }
+import ./designs { Coordinate, Design, Point, reach }
 import ./lengths { Length, Term }
 import ./stitch_lists { StitchList }
 
@@ -134,9 +134,24 @@ pub spec fn is_in_register(placed: Point, original: Point, scale: Scale) -> Bool
     and is_within_half_step(placed.y, original.y, scale)
 }
 
+// A tie goes to the higher step.
+pub spec fn Scale.rounded(self, steps: Int) -> Int {
+  (2 * steps * @numerator + @denominator).floor_div(2 * @denominator)
+}
+
+pub spec fn is_rounded(placed: Point, original: Point, scale: Scale) -> Bool {
+  placed.x == scale.rounded(original.x) and placed.y == scale.rounded(original.y)
+}
+
+pub spec fn is_countable(point: Point, scale: Scale) -> Bool {
+  scale.rounded(point.x).abs() <= reach and scale.rounded(point.y).abs() <= reach
+}
+
 // Returns the nearest point of the machine's grid, or none if that's beyond any hoop.
 pub fn Scale.place(self, point: Point) -> Point? {
   claim if result is some(placed) { is_in_register(placed, point, self) }
+  claim if result is some(placed) { is_rounded(placed, point, self) }
+  claim if result is none { not is_countable(point, self) }
 
   Point {
     x: try Coordinate.of(nearest(i128(point.x) * @numerator, @denominator)),
