@@ -1,18 +1,15 @@
 // Converts a design for a machine. The claims on `convert` are the rules in NOTES.md.
 import ./bounds { Bounds }
-import ./designs { Command, Design, Kind, Point, origin, reach }
+import ./designs { Command, Design, Kind, Point, origin }
 import ./dividing { divide, is_between, is_division }
-import ./lengths { Length }
-import ./machines { Limits, Machine, spans }
+import ./hoops { fits_hoop, fits_when_rounded, place_in_hoop }
+import ./machines { Limits, Machine }
 import ./merging { find_hosts, is_one_run }
-import ./scaling { Scale, is_countable, is_in_register, is_rounded }
+import ./scaling { Scale, is_in_register }
 
 // For each original command, `indexes` has its index in `design`, or none if it was merged. For a
 // move that was divided, that's the index of its last piece.
 pub data Conversion { design: Design, indexes: List<Size?> }
-
-// `travel` is in machine steps, and is none if there are too many to count.
-pub data OutsideHoop { travel: Bounds? }
 
 pub fn convert(original: Design, scale: Scale, machine: Machine) -> Conversion {
   claim if succeeds { result.indexes.size == original.commands.size }
@@ -78,39 +75,6 @@ pub fn convert(original: Design, scale: Scale, machine: Machine) -> Conversion {
   }
 
   conversion
-}
-
-fn place_in_hoop(points: [Point], scale: Scale, machine: Machine) -> List<Point> {
-  proved require points.size > 0 and points[0] == origin
-  claim if succeeds {
-    result.size == points.size
-      and every i, point in points { is_in_register(result[i], point, scale) }
-  }
-
-  claim if succeeds { fits_hoop(result, machine.limits) }
-  claim succeeds == fits_when_rounded(points, scale, machine.limits)
-
-  var placed = List<Point>()
-  for at, point in points {
-    invariant placed.size == at and every i, spot in placed {
-      is_rounded(spot, points[i], scale) and is_in_register(spot, points[i], scale)
-    }
-
-    // A point that's too far from the start to count is outside any hoop.
-    prove if fits_when_rounded(points, scale, machine.limits) { is_countable(point, scale) } by {
-      prove scale.rounded(points[0].x) == 0 and scale.rounded(points[0].y) == 0
-      (x, y) = (scale.rounded(point.x), scale.rounded(point.y))
-      prove machine.limits.hoop_spans(x, y) and machine.limits.hoop_spans(-x, -y)
-      spanned_is_countable(machine.limits.hoop.width, x.abs(), machine.limits.step)
-      spanned_is_countable(machine.limits.hoop.height, y.abs(), machine.limits.step)
-    }
-
-    placed.push(scale.place(point) else fail OutsideHoop { travel: none })
-  }
-
-  travel = Bounds.around(placed)
-  if not machine.has_room(travel.width(), travel.height()) { fail OutsideHoop { travel } }
-  placed
 }
 
 // Adds a command. If it's a move, it goes to `target` in as many pieces as the machine needs.
@@ -277,62 +241,4 @@ pub spec fn is_allowed(command: Command, limits: Limits) -> Bool {
 
 pub spec fn keeps_move_limits(commands: [Command], limits: Limits) -> Bool {
   every command in commands { is_allowed(command, limits) }
-}
-
-pub spec fn fits_hoop(positions: [Point], limits: Limits) -> Bool {
-  every a in positions {
-    every b in positions { limits.hoop_spans(a.x - b.x, a.y - b.y) }
-  }
-}
-
-// The hoop is measured before merging, and has to hold the start and the jumps.
-pub spec fn fits_when_rounded(positions: [Point], scale: Scale, limits: Limits) -> Bool {
-  opaque
-  every a in positions {
-    every b in positions {
-      limits.hoop_spans(
-        scale.rounded(a.x) - scale.rounded(b.x),
-        scale.rounded(a.y) - scale.rounded(b.y),
-      )
-    }
-  }
-}
-
-// A design is accepted if its true size, rounded up to whole steps, is within the hoop.
-pub proof fn rounding_keeps_fit(positions: [Point], scale: Scale, limits: Limits) {
-  require every a in positions {
-    every b in positions {
-      limits.hoop_spans(
-        ((a.x - b.x) * scale.numerator).ceil_div(scale.denominator),
-        ((a.y - b.y) * scale.numerator).ceil_div(scale.denominator),
-      )
-    }
-  }
-
-  claim fits_when_rounded(positions, scale, limits)
-
-  prove every a in positions {
-    every b in positions {
-      limits.hoop_spans(
-        scale.rounded(a.x) - scale.rounded(b.x),
-        scale.rounded(a.y) - scale.rounded(b.y),
-      )
-    }
-  } by {
-    rounded_gap_is_spanned(a.x, b.x, scale, limits.hoop.width, limits.step)
-    rounded_gap_is_spanned(a.y, b.y, scale, limits.hoop.height, limits.step)
-  }
-}
-
-proof fn rounded_gap_is_spanned(a: Int, b: Int, scale: Scale, side: Length, step: Length) {
-  require spans(side, ((a - b) * scale.numerator).ceil_div(scale.denominator), step)
-  claim spans(side, scale.rounded(a) - scale.rounded(b), step)
-
-  prove scale.rounded(a) - scale.rounded(b)
-    <= ((a - b) * scale.numerator).ceil_div(scale.denominator)
-}
-
-proof fn spanned_is_countable(side: Length, steps: Int, step: Length) {
-  require spans(side, steps, step)
-  claim steps <= reach
 }

@@ -1,4 +1,5 @@
 import ./helpers { design_of, length, usual_limits }
+import ./hoops { OutsideHoop }
 import ./lengths { Hoop }
 import ./stitch_lists
 

@@ -1,8 +1,9 @@
 import cli
 import io
 import system
-import ./converting { OutsideHoop }
+import ./converting
 import ./estimates { MovesPerMinute, Pace }
+import ./hoops { OutsideHoop }
 import ./lengths { Hoop, Length }
 import ./machines { Limits, Machine }
 import ./scaling { FinishedSize, Scale }
