@@ -17,6 +17,7 @@
 ## Other rules
 - The finished size spans both ends of every stitch and lock. The hoop also has to hold the start and the jumps. Both are measured before merging, and the summary's size after it.
 - A design that doesn't fit is refused, and never shrunk or turned.
+- The start in the summary centers the needle's path, to a hundredth of a millimeter. If that rounding would put the path outside the hoop, the start is given exactly, as in `37.973` or `-299/6`.
 - A position that's halfway between two steps goes to the higher one.
 - A stitch is tiny if it's under the shortest stitch on the new grid, measured from the last one that's kept.
 - The first and last stitches of a run, and the stitch that a lock starts from, are never merged. Those that lead up to a last stitch, and are too close to it, are merged into it.

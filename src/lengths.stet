@@ -63,10 +63,9 @@ pub fn Length.in_steps(self, step: Length) -> Ratio {
   Ratio { numerator: @numerator * step.denominator, denominator: @denominator * step.numerator }
 }
 
-// Writes `count / divisor` times this length as a number of millimeters, with two decimals.
-pub fn Length.format_mm(self, count: Int, rounding: Round = :half_up, divisor: Term = 1) -> Text {
-  denominator = i128(@denominator) * divisor
-  hundredths = (i128(count) * @numerator * 100).div_round(denominator, rounding) else never
+// Writes `count` times this length as a number of millimeters, with two decimals.
+pub fn Length.format_mm(self, count: Int, rounding: Round = :half_up) -> Text {
+  hundredths = (i128(count) * @numerator * 100).div_round(@denominator, rounding) else never
   sign = if hundredths < 0 { "-" } else { "" }
   "{sign}{hundredths.abs() / 100}.{Int(hundredths.abs() % 100).zero_pad(2)}"
 }

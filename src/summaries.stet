@@ -1,12 +1,13 @@
 // What the person at the machine needs to know about a converted design.
 import unicode
-import ./bounds { Bounds }
 import ./converting { Conversion }
 import ./designs { Design }
 import ./estimates { Counts, Pace }
+import ./hoops { fits_hoop }
 import ./lengths { Length }
 import ./machines { Machine }
 import ./scaling
+import ./starts { Start }
 
 pub fn summarize(
   original: Design,
@@ -16,13 +17,14 @@ pub fn summarize(
 ) -> List<Text> {
   // A list with no stitches is refused when it's scaled.
   require conversion.design.commands.any(command => command.is_sewn())
+  proved require fits_hoop(conversion.design.positions, machine.limits)
 
   design = conversion.design
   step = machine.limits.step
   counts = Counts.of(design)
   lines: List<Text> = [
     size_line(design, step),
-    start_line(design, step),
+    start_line(Start.centering(design.positions, machine.limits)),
     counts_line(counts),
     changes_line(conversion),
     "Sewing time: about {clock_time(counts.sewing_time(pace))} at {pace.speed} stitches a minute",
@@ -35,12 +37,8 @@ fn size_line(design: Design, step: Length) -> Text {
   "Size: {step.format_mm(sewn.width())} x {step.format_mm(sewn.height())} mm"
 }
 
-// Says where to start so that the needle's travel is centered, and so is inside the hoop.
-fn start_line(design: Design, step: Length) -> Text {
-  travel = Bounds.around(design.positions)
-  x = step.format_mm(-(travel.low.x + travel.high.x), divisor: 2)
-  y = step.format_mm(-(travel.low.y + travel.high.y), divisor: 2)
-  "Start the needle at x {x} mm, y {y} mm from the hoop's center"
+fn start_line(start: Start) -> Text {
+  "Start the needle at x {start.x} mm, y {start.y} mm from the hoop's center"
 }
 
 fn counts_line(counts: Counts) -> Text {

@@ -1,4 +1,6 @@
-import ./helpers { design_of, usual_limits }
+import ./helpers { design_of, length, usual_limits }
+import ./lengths { Hoop }
+import ./machines { Limits }
 
 fn summary(text: Str) -> List<Text> {
   original = design_of(text)
@@ -25,6 +27,69 @@ test "a summary has the size, the counts, the time and the thread" {
 test "the hoop's center may lie between two steps" {
   expect summary("stitch 50 0")
     .has("Start the needle at x -0.25 mm, y 0.00 mm from the hoop's center")
+}
+
+// Returns the start line for a design that's already on the machine's grid.
+fn start_for(design: Design, step: Length, hoop: Hoop) -> Text {
+  longest = length("1000mm")
+  machine = Machine(Limits { step, max_stitch: longest, max_jump: longest, min_stitch: step, hoop })
+  conversion = converting.convert(design, scaling.Scale { numerator: 1, denominator: 1 }, machine)
+  summarize(design, conversion, machine, Pace { speed: 60, cut_time: 5s, color_time: 1m })[1]
+}
+
+test "the start isn't rounded if that would put the needle outside the hoop" {
+  design = design_of("jump -1 1, stitch 600 -600")
+  expect start_for(design, length("1/6mm"), Hoop { width: length("100mm"), height: length("4in") })
+    == "Start the needle at x -299/6 mm, y 49.83 mm from the hoop's center"
+  expect start_for(design, length("1/200in"), Hoop { width: length("4in"), height: length("3in") })
+    == "Start the needle at x -37.97 mm, y 37.973 mm from the hoop's center"
+}
+
+// Reads a number such as "-4.50" or "299/6", as a numerator and a denominator.
+fn fraction(text: Str) -> (Int, Int) {
+  (above, below) = text.cut('/')
+  (whole, decimals) = above.cut('.')
+  numerator = "{whole}{decimals else ""}".to_int() else panic("{text} isn't a number")
+  divisor = (below else "1").to_int() else panic("{text} isn't a number")
+  (numerator, divisor * 10.pow(decimals?.size else 0))
+}
+
+// Returns a length of just `extra` thousandths of a millimeter more than these coordinates span.
+fn snug_side(coordinates: [Int], step: Length, extra: Int) -> Length {
+  span = coordinates.sorted()[coordinates.size - 1] - coordinates.sorted()[0]
+  Length {
+    numerator: 1000 * span * step.numerator + extra * step.denominator,
+    denominator: 1000 * step.denominator,
+  }
+}
+
+fn expect_inside(start: Str, coordinates: [Int], step: Length, side: Length) {
+  (numerator, denominator) = fraction(start)
+  for steps in coordinates {
+    distance = (i128(numerator) * step.denominator + steps * step.numerator * denominator).abs()
+    expect 2 * distance * side.denominator <= i128(side.numerator) * denominator * step.denominator
+  }
+}
+
+type StepTerm = Int where 1 <= it <= 300
+type Thousandths = Int where 0 <= it <= 12
+
+test "from the start that's printed, the needle stays inside a snug hoop" (
+  moves: List<(i8, i8)>,
+  above: StepTerm,
+  below: StepTerm,
+  extra: (Thousandths, Thousandths),
+) {
+  jumps = moves.map(((dx, dy)) => "jump {dx} {dy}, ").join("")
+  design = design_of("{jumps}stitch 1 1")
+  xs: List<Int> = design.positions.map(point => point.x)
+  ys: List<Int> = design.positions.map(point => point.y)
+  step = Length { numerator: above, denominator: below }
+  hoop = Hoop { width: snug_side(xs, step, extra.0), height: snug_side(ys, step, extra.1) }
+
+  words = start_for(design, step, hoop).words().list()
+  expect_inside(words[5], xs, step, hoop.width)
+  expect_inside(words[8], ys, step, hoop.height)
 }
 
 test "a short stitch that has to stay gets a warning" {
