@@ -57,6 +57,14 @@ fn Options.limits(self) -> Limits {
   }
 }
 
+spec fn Options.describe(self, limits: Limits) -> Bool {
+  limits.step == @step
+    and limits.hoop == @hoop
+    and limits.max_stitch == @max_stitch
+    and limits.max_jump == (@max_jump else @max_stitch)
+    and limits.min_stitch == (@min_stitch else @step)
+}
+
 fn read_input(file: Path?, out: Path?) -> List<u8> {
   if file is some(path) {
     if io.stat(path) is some(original) { refuse_to_replace(original, out) }
@@ -86,6 +94,21 @@ fn write_output(out: Path?, list: StitchList, summary: [Text]) {
 }
 
 fn run(options: Options) {
+  // The list that's written is the one that was read, converted at the size and for the machine
+  // that the options give. So the claims on `convert` are about what the user gets.
+  claim before write_output(_, written, _) {
+    any stitch_lists.parse(_) returned read {
+      any converting.convert(design, used_scale, used_machine) returned converted {
+        asked = FinishedSize { width: options.width, height: options.height }
+        design == read.design
+          and used_scale.gives_size(read, asked, options.step)
+          and options.describe(used_machine.limits)
+          and written.step == options.step
+          and written.design == converted.design
+      }
+    }
+  }
+
   machine = Machine(options.limits()) catch e { fail Failure { fault: :usage, message: e.message } }
   input = read_input(options.file?.path(), options.out?.path()) catch io.Error(e) {
     fail Failure { fault: :usage, message: "{e}" }
