@@ -27,6 +27,9 @@ test "each mistake is reported with its line" {
     ("lock 1.5 2", :bad_move),
     ("jump 1000000000000000000 0", :out_of_reach),
     ("jump 0 -9000000000000000000", :out_of_reach),
+    ("jump 0 1000000000000000000", :out_of_reach),
+    ("# Tie off\rlock 1 0\rcut", :lone_return),
+    ("color Red\rlock 1 0\rcut\r", :lone_return),
     ("cut 1 2", :bad_cut),
     ("color", :bad_color),
     ("color a\u{1b}b", :bad_color),
@@ -44,6 +47,30 @@ test "each mistake is reported with its line" {
 test "any moves read back as they're written" (moves: List<(Kind, i32, i32)>) {
   commands = moves.map(((kind, dx, dy)) => Command.move(kind, Offset { dx, dy }))
   expect parse(format(commands)).design.commands == commands
+}
+
+type Line = move(Kind, i32, i32) | cut | color(u8) | comment | blank
+
+test "each command is read, in order, whatever lies between them" (lines: List<(Line, Bool)>) {
+  var text = "", plain = "", expected = List<Command>()
+  for (line, has_return) in lines {
+    (written, command): (Text, Command?) = match line {
+      :move(kind, dx, dy) => ("{kind.name} {dx} {dy}", :move(kind, Offset { dx, dy }))
+      :cut => ("cut", :cut)
+      :color(number) => ("color Grün #{number}", :color("Grün #{number}"))
+      :comment => ("# cut", none)
+      :blank => ("", none)
+    }
+
+    text.add(if has_return { "{written}\r\n" } else { "{written}\n" })
+    if command is some(found) {
+      expected.push(found)
+      plain.add("{written}\n")
+    }
+  }
+
+  expect parse(text).design.commands == expected
+  expect format(expected) == plain
 }
 
 test "a damaged list is refused, or else reads back the same" (position: u16, new_byte: u8?) {
