@@ -1,14 +1,23 @@
 #!/usr/bin/env python3
-"""Converts a million stitches with the built program, $PROGRAM, and checks the text that it writes
+"""Converts a million stitches with the built program, $PROGRAM, and checks every line that it writes
 against exact fractions."""
+import math
 import os
 import random
+import re
 import subprocess
+from collections import Counter, namedtuple
 from fractions import Fraction
 
-STEP, WIDTH = Fraction(1, 6), Fraction("7.3") * Fraction("25.4")
+INCH = Fraction("25.4")
+STEP, WIDTH, HOOP = Fraction(1, 6), Fraction("7.3") * INCH, 8 * INCH
 LIMITS = {"stitch": Fraction(4), "lock": Fraction(4), "jump": Fraction("12.1")}
+SHORTEST = Fraction("0.5")
 OPTIONS = "--width 7.3in --step 1/6mm --max-stitch 4mm --max-jump 12.1mm --min-stitch 0.5mm --hoop 8x8in"
+SEWN = ("stitch", "lock")
+
+# A command's name, its move, and the position that it ends at.
+Command = namedtuple("Command", "kind dx dy x y")
 
 
 def wandering_design():
@@ -27,25 +36,79 @@ def wandering_design():
 
 
 def trace(lines):
-    """Yields each command's name, its move, and the position that it ends at."""
     x = y = 0
     for line in lines:
         kind, *words = line.split()
         if kind in LIMITS:
             dx, dy = map(int, words)
             x, y = x + dx, y + dy
-            yield kind, dx, dy, x, y
-        elif kind in ("cut", "color"):
-            yield line, 0, 0, x, y
+            yield Command(kind, dx, dy, x, y)
+        elif kind not in ("step", "#"):
+            yield Command(line, 0, 0, x, y)
 
 
-def sewn_width(commands):
-    xs = [end for kind, dx, _, x, _ in commands if kind in ("stitch", "lock") for end in (x - dx, x)]
-    return max(xs) - min(xs)
+def sewn_size(commands):
+    xs = [x for c in commands if c.kind in SEWN for x in (c.x - c.dx, c.x)]
+    ys = [y for c in commands if c.kind in SEWN for y in (c.y - c.dy, c.y)]
+    return max(xs) - min(xs), max(ys) - min(ys)
 
 
 def landmarks(commands):
-    return [(kind, x, y) for kind, _, _, x, y in commands if kind not in ("stitch", "jump")]
+    return [c.kind for c in commands if c.kind not in ("stitch", "jump")]
+
+
+def kept_stops(original, scale):
+    """Returns the kind and the grid point of each command that NOTES.md doesn't have merged."""
+    values = {c.x for c in original} | {c.y for c in original}
+    nearest = {value: math.floor(value * scale + Fraction(1, 2)) for value in values}
+    assert all(abs(placed - value * scale) <= Fraction(1, 2) for value, placed in nearest.items())
+    shortest_squared = math.ceil((SHORTEST / STEP) ** 2)
+
+    def is_tiny(a, b):
+        return (a[1] - b[1]) ** 2 + (a[2] - b[2]) ** 2 < shortest_squared
+
+    # `middle` has the plain stitches since the last stop that can't be merged.
+    kept, middle = [], []
+    kinds = [None] + [c.kind for c in original] + [None]
+    for before, c, after in zip(kinds, original, kinds[2:]):
+        stop = (c.kind, nearest[c.x], nearest[c.y])
+        if c.kind == "stitch" and before in SEWN and after == "stitch":
+            middle.append(stop)
+            continue
+        while middle and is_tiny(middle[-1], stop):
+            middle.pop()
+        for stitch in middle:
+            if not is_tiny(stitch, kept[-1]):
+                kept.append(stitch)
+        kept.append(stop)
+        middle = []
+    return kept
+
+
+def check_positions(stops, converted):
+    """Checks that the new list goes to each stop in turn, and adds only the pieces of long moves."""
+    reach = {kind: math.floor((limit / STEP) ** 2) for kind, limit in LIMITS.items()}
+    first = start_x = start_y = 0
+    for kind, x, y in stops:
+        last = first
+        while (converted[last].x, converted[last].y) != (x, y):
+            assert converted[last].kind == ("jump" if kind == "jump" else "stitch"), (kind, x, y)
+            last += 1
+        assert converted[last].kind == kind, (kind, x, y)
+
+        count, dx, dy = last + 1 - first, x - start_x, y - start_y
+        assert count == 1 or dx * dx + dy * dy > reach[kind], (kind, x, y)
+        for done, piece in enumerate(converted[first:last], 1):
+            assert 2 * abs((piece.x - start_x) * count - dx * done) <= count, piece
+            assert 2 * abs((piece.y - start_y) * count - dy * done) <= count, piece
+        first, start_x, start_y = last + 1, x, y
+    assert first == len(converted)
+
+
+def check_limits(converted):
+    for kind, limit in LIMITS.items():
+        longest = max(c.dx * c.dx + c.dy * c.dy for c in converted if c.kind == kind)
+        assert longest * STEP**2 <= limit**2, kind
 
 
 lines = list(wandering_design())
@@ -53,12 +116,8 @@ command = [os.environ["PROGRAM"], *OPTIONS.split()]
 output = subprocess.run(command, input="\n".join(lines), stdout=subprocess.PIPE, text=True, check=True)
 original, converted = list(trace(lines)), list(trace(output.stdout.splitlines()))
 
-scale = WIDTH / STEP / sewn_width(original)
-assert len(landmarks(original)) == len(landmarks(converted)) == 30_020
-for (kind, x, y), (new_kind, new_x, new_y) in zip(landmarks(original), landmarks(converted)):
-    assert kind == new_kind
-    assert max(abs(new_x - x * scale), abs(new_y - y * scale)) <= Fraction(1, 2), (kind, x, y)
-
-for kind, limit in LIMITS.items():
-    longest = max(dx * dx + dy * dy for name, dx, dy, _, _ in converted if name == kind)
-    assert longest * STEP**2 <= limit**2, kind
+assert output.stdout.startswith("step 1/6mm\n")
+assert landmarks(original) == landmarks(converted) and len(landmarks(original)) == 30_020
+stops = kept_stops(original, WIDTH / STEP / sewn_size(original)[0])
+check_positions(stops, converted)
+check_limits(converted)
