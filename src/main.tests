@@ -101,6 +101,8 @@ test "a design that doesn't fit is refused, and nothing is written" with scenari
     needs = "the design needs 127.00 x 42.30 mm with its start and its jumps"
     expect run_command("leaf {machine_options} --width 5in -o new")
       == refusal(1, "{needs}, but the hoop is 101.60 x 101.60 mm")
+    expect run_command("{machine_options} -o new", input: "step 1mm\nstitch 0 1{"0".repeat(18)}")
+      == refusal(1, "the design is far too large for the hoop")
     expect read_file("new") is none
   })
 }

@@ -21,7 +21,7 @@ Command = namedtuple("Command", "kind dx dy x y")
 
 
 def wandering_design():
-    """Yields runs of stitches that stay in a square, each with a lock at both ends."""
+    """Yields runs of stitches that stay in an off-center rectangle, each with a lock at both ends."""
     rng, x, y = random.Random(1), 0, 0
     for run in range(10_000):
         if run % 500 == 0:
@@ -29,7 +29,7 @@ def wandering_design():
         for kind in ["jump", "lock"] + ["stitch"] * 98 + ["lock"]:
             reach = 400 if kind == "jump" else rng.choice([4, 60])
             dx, dy = rng.randint(-reach, reach), rng.randint(-reach, reach)
-            dx, dy = (-dx if abs(x + dx) > 1000 else dx), (-dy if abs(y + dy) > 1000 else dy)
+            dx, dy = (-dx if abs(x + dx - 300) > 1000 else dx), (-dy if abs(y + dy + 200) > 900 else dy)
             x, y = x + dx, y + dy
             yield f"{kind} {dx} {dy}"
         yield "cut"
@@ -111,6 +111,41 @@ def check_limits(converted):
         assert longest * STEP**2 <= limit**2, kind
 
 
+def check_summary(summary, converted, merged, added):
+    """Checks the summary's figures against the list that's printed above it."""
+
+    def numbers(pattern):
+        found = re.search(f"^# {pattern}$".replace("N", r"(-?[\d,./]+)"), summary, re.MULTILINE)
+        return [Fraction(number.replace(",", "")) for number in found.groups()]
+
+    for printed, steps in zip(numbers("Size: N x N mm"), sewn_size(converted)):
+        assert abs(printed - steps * STEP) <= Fraction("0.005")
+
+    start = numbers("Start the needle at x N mm, y N mm from the hoop's center")
+    for printed, path in zip(start, ({0} | {c.x for c in converted}, {0} | {c.y for c in converted})):
+        assert all(abs(printed + steps * STEP) <= HOOP / 2 for steps in path)
+
+    counts = Counter(c.kind.split()[0] for c in converted)
+    stitches, jumps = counts["stitch"] + counts["lock"], counts["jump"]
+    cuts, changes = counts["cut"], counts["color"] - 1
+    assert numbers("N stitches, N jumps, N cuts, N color changes") == [stitches, jumps, cuts, changes]
+    assert numbers("Merged N tiny stitches, and added N moves to divide long ones") == [merged, added]
+
+    hours, minutes, seconds = numbers("Sewing time: about N:N:N at 800 stitches a minute")
+    time = Fraction(60 * (stitches + jumps), 800) + 5 * cuts + 30 * changes
+    assert abs(3600 * hours + 60 * minutes + seconds - time) <= Fraction(1, 2)
+
+    # Every jump in this design follows a cut, so no thread floats.
+    meters = Counter()
+    for c in converted:
+        if c.kind.startswith("color "):
+            color = c.kind[len("color "):]
+        elif c.kind in SEWN:
+            meters[color] += math.hypot(c.dx, c.dy) * STEP.numerator / STEP.denominator / 1000
+    for label, length in [("Thread:", sum(meters.values())), *meters.items()]:
+        assert abs(numbers(f" *{label} +N m")[0] - length) < 0.00051, label
+
+
 lines = list(wandering_design())
 command = [os.environ["PROGRAM"], *OPTIONS.split()]
 output = subprocess.run(command, input="\n".join(lines), stdout=subprocess.PIPE, text=True, check=True)
@@ -121,3 +156,4 @@ assert landmarks(original) == landmarks(converted) and len(landmarks(original)) 
 stops = kept_stops(original, WIDTH / STEP / sewn_size(original)[0])
 check_positions(stops, converted)
 check_limits(converted)
+check_summary(output.stdout, converted, len(original) - len(stops), len(converted) - len(stops))
