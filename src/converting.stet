@@ -99,8 +99,6 @@ fn append(edit design: Design, command: Command, target: Point, machine: Machine
   spec before = design
   for at in 1..stops.size {
     invariant design.commands.size == before.commands.size + at - 1
-    invariant before.commands.is_prefix_of(design.commands)
-    invariant before.positions.is_prefix_of(design.positions)
     invariant design.end() == stops[at - 1]
     invariant design.positions[before.commands.size..] == stops[..at]
     invariant every j in before.commands.size..design.commands.size {

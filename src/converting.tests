@@ -63,7 +63,7 @@ test "a huge jump is refused before it's divided" {
   expect converted("jump 1000000000000000000 0", scale) fails OutsideHoop { .. }
 }
 
-// The rest tries generated designs, for what the claims leave out.
+// The rest tries generated designs, and checks them without the claims' spec functions.
 type Nudge = Int where -6 <= it <= 6
 type Factor = Int where 1 <= it <= 9
 type Action = tiny(Nudge, Nudge) | move(Kind, i8, i8) | cut | color

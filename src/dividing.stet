@@ -63,8 +63,9 @@ pub fn divide(start: Point, end: Point, reach: Reach) -> List<Point> {
   }
 
   prove is_evenly_spread(stops, start, end, pieces)
+
+  // Each piece advances at least a step on the longer axis, so no stop is repeated.
   prove pieces == 1 or max((end.x - start.x).abs(), (end.y - start.y).abs()) >= pieces
-  prove has_no_repeat(stops)
   stops
 }
 

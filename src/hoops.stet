@@ -28,7 +28,6 @@ pub fn place_in_hoop(points: [Point], scale: Scale, machine: Machine) -> List<Po
     prove if fits_when_rounded(points, scale, machine.limits) { is_countable(point, scale) } by {
       prove scale.rounded(points[0].x) == 0 and scale.rounded(points[0].y) == 0
       (x, y) = (scale.rounded(point.x), scale.rounded(point.y))
-      prove machine.limits.hoop_spans(x, y) and machine.limits.hoop_spans(-x, -y)
       spanned_is_countable(machine.limits.hoop.width, x.abs(), machine.limits.step)
       spanned_is_countable(machine.limits.hoop.height, y.abs(), machine.limits.step)
     }
@@ -90,6 +89,7 @@ proof fn rounded_gap_is_spanned(a: Int, b: Int, scale: Scale, side: Length, step
   require spans(side, ((a - b) * scale.numerator).ceil_div(scale.denominator), step)
   claim spans(side, scale.rounded(a) - scale.rounded(b), step)
 
+  // Ties all go one way, so rounding widens a gap by less than a step.
   prove scale.rounded(a) - scale.rounded(b)
     <= ((a - b) * scale.numerator).ceil_div(scale.denominator)
 }

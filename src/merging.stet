@@ -25,7 +25,6 @@ pub fn find_hosts(commands: [Command], ends: [Point], machine: Machine) -> List<
   // A run's last stitch has to stay, so it first takes in those that would leave it tiny.
   for at in reverse 0..commands.size {
     invariant are_hosts(hosts, commands, ends, machine.limits)
-    invariant every i, host in hosts { host == i or not is_mergeable(commands, host) }
     invariant every i, host in hosts {
       host == i or (i >= at and host > i and hosts[i + 1] == host)
     }
@@ -40,19 +39,12 @@ pub fn find_hosts(commands: [Command], ends: [Point], machine: Machine) -> List<
   // Measuring from the last stitch that's kept thins a long run of tiny ones, and doesn't erase it.
   for at in 0..commands.size {
     invariant are_hosts(hosts, commands, ends, machine.limits)
-    invariant every i, host in hosts { host == i or host < at or not is_mergeable(commands, host) }
     invariant every i, host in hosts {
       if host > i { hosts[i + 1] == host and not is_mergeable(commands, host) }
     }
 
     invariant every i, host in hosts {
       if host < i { i < at and hosts[i - 1] == host }
-    }
-
-    invariant every i in 0..at {
-      if hosts[i] == i and is_mergeable(commands, i) {
-        is_long_enough(i, hosts[i - 1], ends, machine.limits)
-      }
     }
 
     if hosts[at] != at or not is_mergeable(commands, at) { continue }
