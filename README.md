@@ -41,21 +41,39 @@ Each line has one command. DX and DY are whole numbers of steps from the previou
 
 ## What's proved
 
-For any design, scale and machine, if the conversion succeeds (see src/converting.stet):
+These hold for any design, size and machine.
 
-- Every stitch, lock and jump that's kept ends within half a machine step of its exactly scaled position, on each axis.
+**The size** (src/scaling.stet)
+- Before rounding and merging, what's sewn is exactly as wide or as tall as you asked, and no larger than the other side if you gave both. With no size, it's as large as its `step` line makes it.
+- A list can always be scaled, unless it has no stitches, has no size, or is flat in each direction whose size you gave.
+
+**The new list** (src/converting.stet)
+- Every stitch, lock and jump that's kept ends within half a machine step of its exactly scaled position, on each axis. Every cut and color change happens that close to its own position too.
 - No stitch or jump is longer than its limit, in any direction.
-- Every lock, jump, cut and color change is kept, and all that's kept stays in order.
+- Every lock, jump, cut and color change is kept. So are a run's first and last stitches, and the stitch that a lock starts from. All that's kept stays in order, and keeps its kind.
 - A stitch is only removed if it would have landed closer than the shortest stitch to one that's kept, with no jump, cut or color change between them.
-- The needle's whole path is no wider and no taller than the hoop.
-- The only moves added are jumps that lead up to a jump, and stitches that lead up to a stitch or a lock.
+- Apart from those that have to stay, no plain stitch that's kept is under the shortest, before it's divided.
+- A move is only divided if it's over its limit. A jump is divided into jumps, and a stitch or a lock gets plain stitches that lead up to it. Nothing else is added.
+- The pieces are evenly spread along their move. On each axis, each ends within half a step of its share of the line between the move's rounded ends, and none has no length.
+
+**The hoop** (src/hoops.stet, src/starts.stet)
+- The needle's whole path is no wider and no taller than the hoop, and from the start that's worked out for the summary, it stays inside.
+- A design is refused for the hoop only if its rounded positions don't fit, with its start and its jumps. One whose true size fits, when rounded up to whole steps, is always accepted.
+
+**The command** (src/main.stet)
+- The list that it goes to write is the one that it parsed, converted at the size and for the machine that the options give.
+
+### Where the proofs stop
+
+- They begin once the list and the options have been read, and end before anything is turned into text. So the start is proved as a number, and the line that prints it is only tested.
+- They're about runs that finish. Overflow, indexes and some preconditions are checked at run time, and would stop the program. Time and memory aren't proved.
+- The claims share a few small helpers with the code, such as `Point.offset_to` and `Offset.length_squared`. A slip in those is left to the tests.
 
 ## What's only tested
 
-- Reading and writing the text, reading lengths, and working out the scale from the finished size.
-- That a design that fits is accepted, and that tiny stitches do get merged.
-- That added stitches are evenly spread along their move, and that cuts and color changes stay in place.
-- The summary, including where to start the needle, the thread and the time.
+- Reading and writing the list's text, and reading lengths and options, including that a usable machine is accepted.
+- The summary's text, and its size, counts, thread, time and warnings.
+- The messages and exit codes.
 - That `--out` is saved whole or not at all, and never replaces the original.
 
-A script also puts a million stitches through the built program, and checks its locks, cuts, colors and move lengths against exact fractions. That conversion takes under a second, and about 200 MB.
+test/long_design.py also puts a million stitches through the built program. It checks the printed position of every stitch, lock, jump, cut and color change against exact fractions and a plain model of merging, along with the move limits and the summary's figures. That conversion takes under a second, and about 200 MB.
