@@ -45,6 +45,12 @@ test "a run's ends stay, however tiny" {
   }
 }
 
+test "merging doesn't leave a tiny stitch where a run doubles back at its end" {
+  ending = each("cut", "color Red", "jump 9 9", "lock 1 0")
+  expect converted("stitch 10 0, stitch 10 0, stitch 2 0, stitch -3 0, {ending}")
+    == "stitch 10 0, stitch 12 0, stitch -3 0, {ending}"
+}
+
 test "a design may fill the hoop, but not pass it by a step" {
   _ = converted("jump -400 -900, stitch 1000 2000")
   expect converted("jump -400 -900, stitch {each("1001 2000", "1000 2001")}") fails OutsideHoop {
