@@ -176,16 +176,31 @@ pub spec fn Conversion.keeps_run_ends(self, original: Design) -> Bool {
   }
 }
 
-// Any other plain stitch is only kept if it isn't tiny, before it's divided.
+// Any other plain stitch is only kept if the stitches to it and from it aren't tiny, before they're
+// divided. So a tiny stitch is only left between two that both have to stay.
 pub spec fn Conversion.merges_tiny_stitches(self, original: Design, limits: Limits) -> Bool {
-  every i, index in @indexes {
-    if index is some(last)
-        and original.commands.get(i) is some(:move(:stitch, _))
-        and not is_run_end(original.commands, i) {
-      @design.positions.get(count_written(@indexes[..i])) is some(start)
-        and @design.positions.get(last + 1) is some(end)
-        and not limits.is_tiny(end.x - start.x, end.y - start.y)
+  every a, from in @indexes {
+    every b, to in @indexes {
+      if from is some(j)
+          and to is some(k)
+          and a < b
+          and @keeps_none_between(a, b)
+          and (may_go(original.commands, a) or may_go(original.commands, b)) {
+        @design.positions.get(j + 1) is some(start)
+          and @design.positions.get(k + 1) is some(end)
+          and not limits.is_tiny(end.x - start.x, end.y - start.y)
+      }
     }
+  }
+}
+
+spec fn may_go(commands: [Command], at: Int) -> Bool {
+  commands.get(at) is some(:move(:stitch, _)) and not is_run_end(commands, at)
+}
+
+spec fn Conversion.keeps_none_between(self, a: Int, b: Int) -> Bool {
+  every i, index in @indexes {
+    if min(a, b) < i < max(a, b) { index is none }
   }
 }
 

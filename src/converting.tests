@@ -112,10 +112,20 @@ test "cuts and color changes happen where they did" (actions: List<Action>) {
   }
 }
 
-test "within a run, only the last stitch can be left tiny" (moves: List<(Nudge, Nudge)>) {
+fn expect_no_needless_tiny_stitch(moves: [(Nudge, Nudge)]) {
   original = design_from(moves.map(((dx, dy)) => Action.tiny(dx, dy)))
   commands = convert(original, same_size, roomy_machine()).design.commands
-  for at in 1..commands.size - 1 { expect commands[at].offset().length_squared() >= 3 * 3 }
+
+  // The run's two ends have to stay, however close they are.
+  if commands.size <= 2 { return }
+  for command in commands[1..] { expect command.offset().length_squared() >= 3 * 3 }
+}
+
+test "a run is left with no tiny stitch, unless only its ends remain" (
+  moves: List<(Nudge, Nudge)>,
+) {
+  // A run's end is the hard part, so this tries one after every move.
+  for size in 0..=moves.size { expect_no_needless_tiny_stitch(moves[..size]) }
 }
 
 fn roomy_machine() -> Machine {
