@@ -139,7 +139,8 @@ pub spec fn Conversion.keeps_order(self) -> Bool {
 }
 
 // No lock, jump, cut or color change is removed. A stitch that is would have landed closer than the
-// shortest stitch to one of its own run that's kept.
+// shortest stitch to the one that's kept just before it or just after it. So an outline that's sewn
+// twice keeps both passes.
 pub spec fn Conversion.merges_only_tiny_stitches(
   self,
   original: Design,
@@ -148,17 +149,34 @@ pub spec fn Conversion.merges_only_tiny_stitches(
 ) -> Bool {
   @indexes.size == original.commands.size and every i, index in @indexes {
     if index is none {
-      original.commands[i] is :move(:stitch, _) and any host, host_index in @indexes {
-        host_index is some(j)
-          and is_one_run(original.commands, i, host)
-          and @design.positions.get(j + 1) is some(kept)
-          and any spot: Point {
-            is_in_register(spot, original.positions[i + 1], scale)
-              and limits.is_tiny(kept.x - spot.x, kept.y - spot.y)
+      spot = original.positions[i + 1]
+      original.commands[i] is :move(:stitch, _) and every a in 0..i {
+        every b in i + 1..@indexes.size {
+          if @keeps_in_a_row(a, b) {
+            @ends_near(a, spot, scale, limits) or @ends_near(b, spot, scale, limits)
           }
+        }
       }
     }
   }
+}
+
+// Says that the original commands a and b are kept, and that none between them is.
+spec fn Conversion.keeps_in_a_row(self, a: Int, b: Int) -> Bool {
+  0 <= a < b < @indexes.size
+    and @indexes[a] is not none
+    and @indexes[b] is not none
+    and every i in a + 1..b { @indexes[i] is none }
+}
+
+// Where an original command leaves the needle in the new design, if it's kept.
+spec fn Conversion.end_of(self, at: Int) -> Point? {
+  if @indexes.get(at) is some(some(j)) { @design.positions.get(j + 1) } else { none }
+}
+
+spec fn Conversion.ends_near(self, at: Int, spot: Point, scale: Scale, limits: Limits) -> Bool {
+  @end_of(at) is some(end)
+    and limits.is_tiny(end.x - scale.rounded(spot.x), end.y - scale.rounded(spot.y))
 }
 
 // A run's first and last stitches, and the stitch that a lock starts from, hold the thread in
@@ -179,15 +197,11 @@ pub spec fn Conversion.keeps_run_ends(self, original: Design) -> Bool {
 // Any other plain stitch is only kept if the stitches to it and from it aren't tiny, before they're
 // divided. So a tiny stitch is only left between two that both have to stay.
 pub spec fn Conversion.merges_tiny_stitches(self, original: Design, limits: Limits) -> Bool {
-  every a, from in @indexes {
-    every b, to in @indexes {
-      if from is some(j)
-          and to is some(k)
-          and a < b
-          and @keeps_none_between(a, b)
-          and (may_go(original.commands, a) or may_go(original.commands, b)) {
-        @design.positions.get(j + 1) is some(start)
-          and @design.positions.get(k + 1) is some(end)
+  every b in 0..@indexes.size {
+    every a in 0..b {
+      if @keeps_in_a_row(a, b) and (may_go(original.commands, a) or may_go(original.commands, b)) {
+        @end_of(a) is some(start)
+          and @end_of(b) is some(end)
           and not limits.is_tiny(end.x - start.x, end.y - start.y)
       }
     }
@@ -196,12 +210,6 @@ pub spec fn Conversion.merges_tiny_stitches(self, original: Design, limits: Limi
 
 spec fn may_go(commands: [Command], at: Int) -> Bool {
   commands.get(at) is some(:move(:stitch, _)) and not is_run_end(commands, at)
-}
-
-spec fn Conversion.keeps_none_between(self, a: Int, b: Int) -> Bool {
-  every i, index in @indexes {
-    if min(a, b) < i < max(a, b) { index is none }
-  }
 }
 
 pub spec fn Conversion.adds_only_pieces(self) -> Bool {

@@ -51,6 +51,11 @@ test "merging doesn't leave a tiny stitch where a run doubles back at its end" {
     == "stitch 10 0, stitch 12 0, stitch -3 0, {ending}"
 }
 
+test "an outline that's sewn twice keeps both passes" {
+  twice = "stitch 10 0, stitch 0 10, stitch -10 -10, ".repeat(2) + "cut"
+  expect converted(twice) == twice
+}
+
 test "a design may fill the hoop, but not pass it by a step" {
   _ = converted("jump -400 -900, stitch 1000 2000")
   expect converted("jump -400 -900, stitch {each("1001 2000", "1000 2001")}") fails OutsideHoop {
