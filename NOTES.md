@@ -10,7 +10,7 @@
 1. Every stitch that's kept lands within half a machine step of its true position on each axis, however long my design is.
 2. No stitch or jump is longer than my machine's limit.
 3. My locking stitches, thread cuts and color changes are all there, in their order.
-4. Merging doesn't eat my design: a stitch only goes if one that's kept is closer to it than the shortest stitch.
+4. Merging doesn't eat my design: a stitch only goes if the one that's kept just before it or just after it is closer to it than the shortest stitch.
 5. I never get a list that doesn't fit my hoop.
 6. A jump is never sewn, and a stitch never becomes a jump.
 
@@ -20,7 +20,7 @@
 - The start in the summary centers the needle's path, to a hundredth of a millimeter. If that rounding would put the path outside the hoop, the start is given exactly, as in `37.973` or `-299/6`.
 - A position that's halfway between two steps goes to the higher one.
 - A stitch is tiny if it's under the shortest stitch on the new grid, measured from the last one that's kept.
-- The first and last stitches of a run, and the stitch that a lock starts from, are never merged. Those that lead up to a last stitch, and are too close to it, are merged into it.
+- The first and last stitches of a run, and the stitch that a lock starts from, are never merged. If a last stitch, or one that a lock starts from, would be left tiny, the one before it goes instead.
 - The longest stitch wins over the shortest, so dividing can leave short pieces if the two are close. The summary warns of them.
 - An added stitch is within half a step, on each axis, of the line between its move's rounded ends.
 - A long lock is divided into plain stitches and one last lock.

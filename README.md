@@ -51,8 +51,8 @@ These hold for any design, size and machine.
 - Every stitch, lock and jump that's kept ends within half a machine step of its exactly scaled position, on each axis. Every cut and color change happens that close to its own position too.
 - No stitch or jump is longer than its limit, in any direction.
 - Every lock, jump, cut and color change is kept. So are a run's first and last stitches, and the stitch that a lock starts from. All that's kept stays in order, and keeps its kind.
-- A stitch is only removed if it would have landed closer than the shortest stitch to one that's kept, with no jump, cut or color change between them.
-- Apart from those that have to stay, no plain stitch that's kept is under the shortest, before it's divided.
+- A stitch is only removed if it would have landed closer than the shortest stitch to the one that's kept just before it or just after it, with no jump, cut or color change between them.
+- Within a run, a stitch is only left under the shortest if both it and the one before it have to stay. That's measured before dividing.
 - A move is only divided if it's over its limit. A jump is divided into jumps, and a stitch or a lock gets plain stitches that lead up to it. Nothing else is added.
 - The pieces are evenly spread along their move. On each axis, each ends within half a step of its share of the line between the move's rounded ends, and none has no length.
 

@@ -4,8 +4,8 @@ import ./designs { Command, Design, Kind, Point, origin }
 import ./dividing { divide, is_between, is_division }
 import ./hoops { fits_hoop, fits_when_rounded, place_in_hoop }
 import ./machines { Limits, Machine }
-import ./merging { find_hosts, is_one_run }
-import ./scaling { Scale, is_in_register }
+import ./merging { choose_kept, is_mergeable, is_well_merged }
+import ./scaling { Scale, is_in_register, is_rounded }
 
 // For each original command, `indexes` has its index in `design`, or none if it was merged. For a
 // move that was divided, that's the index of its last piece.
@@ -29,15 +29,15 @@ pub fn convert(original: Design, scale: Scale, machine: Machine) -> Conversion {
 
   placed = place_in_hoop(original.positions, scale, machine)
   spec travel = Bounds.around(placed)
-  hosts = find_hosts(original.commands, placed[1..], machine)
+  kept = choose_kept(original.commands, placed[1..], machine)
 
   // The needle starts inside the rectangle.
   prove placed[0] == origin
   var conversion = Conversion { design: Design(), indexes: [] }
   for at, command in original.commands {
     invariant conversion.indexes.size == at
-    invariant every i, index in conversion.indexes { (index is none) == (hosts[i] != i) }
-    invariant if at == 0 or hosts[at - 1] == at - 1 {
+    invariant every i, index in conversion.indexes { (index is not none) == kept[i] }
+    invariant if at == 0 or kept[at - 1] {
       is_in_register(conversion.design.end(), original.positions[at], scale)
     }
 
@@ -52,11 +52,6 @@ pub fn convert(original: Design, scale: Scale, machine: Machine) -> Conversion {
     }
 
     invariant conversion.follows_moves(machine)
-    invariant conversion.merges_tiny_stitches(original, machine.limits)
-    invariant if at > 0 and hosts[at - 1] < at and original.commands[at - 1] is :move(_, _) {
-      conversion.design.end() == placed[hosts[at - 1] + 1]
-    }
-
     invariant every point in conversion.design.positions { travel.holds(point) }
     invariant every i, index in conversion.indexes {
       if index is some(j) and original.commands[i] is :move(_, _) {
@@ -64,7 +59,7 @@ pub fn convert(original: Design, scale: Scale, machine: Machine) -> Conversion {
       }
     }
 
-    if hosts[at] == at {
+    if kept[at] {
       // A move between two points of the rectangle stays inside it.
       prove travel.holds(conversion.design.end()) and travel.holds(placed[at + 1])
       append(edit conversion.design, command, placed[at + 1], machine)
@@ -74,7 +69,48 @@ pub fn convert(original: Design, scale: Scale, machine: Machine) -> Conversion {
     }
   }
 
+  proof merging_carries_over(conversion, original, scale, placed, kept, machine.limits)
   conversion
+}
+
+// What merging says of the placed points is true of the new design, which goes to those it kept.
+proof fn merging_carries_over(
+  conversion: Conversion,
+  original: Design,
+  scale: Scale,
+  placed: [Point],
+  kept: [Bool],
+  limits: Limits,
+) {
+  require conversion.indexes.size == kept.size == original.commands.size == placed.size - 1
+  require every i, point in placed { is_rounded(point, original.positions[i], scale) }
+  require is_well_merged(kept, original.commands, placed[1..], limits)
+  require every i, index in conversion.indexes {
+    if index is some(j) {
+      kept[i]
+        and j < conversion.design.commands.size
+        and if original.commands[i] is :move(_, _) {
+          conversion.design.positions[j + 1] == placed[i + 1]
+        }
+    } else {
+      not kept[i] and is_mergeable(original.commands, i)
+    }
+  }
+
+  claim conversion.merges_only_tiny_stitches(original, scale, limits)
+  claim conversion.merges_tiny_stitches(original, limits)
+
+  // What's kept on each side of a merged stitch is sewn, so it ends at its placed point.
+  prove every b in 0..kept.size {
+    every a in 0..b - 1 {
+      if conversion.keeps_in_a_row(a, b) {
+        is_mergeable(original.commands, a + 1)
+          and is_mergeable(original.commands, b - 1)
+          and conversion.end_of(a) == placed[a + 1]
+          and conversion.end_of(b) == placed[b + 1]
+      }
+    }
+  }
 }
 
 // Adds a command. If it's a move, it goes to `target` in as many pieces as the machine needs.

@@ -11,8 +11,9 @@ pub data OutsideHoop { travel: Bounds? }
 pub fn place_in_hoop(points: [Point], scale: Scale, machine: Machine) -> List<Point> {
   proved require points.size > 0 and points[0] == origin
   claim if succeeds {
-    result.size == points.size
-      and every i, point in points { is_in_register(result[i], point, scale) }
+    result.size == points.size and every i, point in points {
+      is_rounded(result[i], point, scale) and is_in_register(result[i], point, scale)
+    }
   }
 
   claim if succeeds { fits_hoop(result, machine.limits) }

@@ -2,57 +2,71 @@
 import ./designs { Command, Point }
 import ./machines { Limits, Machine }
 
-// Returns each command's host: its own index if it's kept, or else that of the stitch that it's
-// merged into. `ends` has the point on the machine's grid where each command ends.
-pub fn find_hosts(commands: [Command], ends: [Point], machine: Machine) -> List<Size> {
+// Says whether each command is kept. `ends` has the point on the machine's grid where each ends.
+pub fn choose_kept(commands: [Command], ends: [Point], machine: Machine) -> List<Bool> {
   require ends.size == commands.size
-  claim are_hosts(result, commands, ends, machine.limits)
+  claim result.size == commands.size
+  claim every at, is_kept in result { is_kept or is_mergeable(commands, at) }
+  claim is_well_merged(result, commands, ends, machine.limits)
 
-  // A stitch that's merged backward goes into the last one that's kept.
-  claim every at, host in result {
-    if host < at { result[at - 1] == host }
-  }
-
-  // One that could be merged is only kept if it's long enough, measured from there.
-  claim every at, host in result {
-    if host == at and is_mergeable(commands, at) {
-      is_long_enough(at, result[at - 1], ends, machine.limits)
-    }
-  }
-
-  var hosts: List<Size> = List.filled_by(commands.size, at => at)
-
-  // A run's last stitch has to stay, so it first takes in those that would leave it tiny.
-  for at in reverse 0..commands.size {
-    invariant are_hosts(hosts, commands, ends, machine.limits)
-    invariant every i, host in hosts {
-      host == i or (i >= at and host > i and hosts[i + 1] == host)
-    }
-
-    if not is_mergeable(commands, at) { continue }
-    next = hosts[at + 1]
-    if not is_mergeable(commands, next) and machine.is_tiny(ends[at].offset_to(ends[next])) {
-      hosts[at] = next
-    }
-  }
+  spare = find_spare(commands, ends, machine)
 
   // Measuring from the last stitch that's kept thins a long run of tiny ones, and doesn't erase it.
+  var kept = List<Bool>(), last: Size = 0
   for at in 0..commands.size {
-    invariant are_hosts(hosts, commands, ends, machine.limits)
-    invariant every i, host in hosts {
-      if host > i { hosts[i + 1] == host and not is_mergeable(commands, host) }
+    invariant kept.size == at
+    invariant every i, is_kept in kept { is_kept or is_mergeable(commands, i) }
+    invariant if at > 0 { last < at and kept[last] and not spare[last] }
+    invariant every i in last + 1..at {
+      not kept[i] and (spare[i] or are_close(ends[i], ends[last], machine.limits))
     }
 
-    invariant every i, host in hosts {
-      if host < i { i < at and hosts[i - 1] == host }
-    }
+    invariant is_well_merged(kept, commands, ends, machine.limits)
 
-    if hosts[at] != at or not is_mergeable(commands, at) { continue }
-    previous = hosts[at - 1]
-    if machine.is_tiny(ends[at].offset_to(ends[previous])) { hosts[at] = previous }
+    is_merged =
+      spare[at] or (is_mergeable(commands, at) and machine.is_tiny(ends[at].offset_to(ends[last])))
+    kept.push(not is_merged)
+    if not is_merged { last = at }
   }
 
-  hosts
+  kept
+}
+
+// A run's last stitch has to stay. An earlier one is spare if it's close to that, and to all
+// between them that aren't spare. Keeping it would merge those, and leave the last stitch tiny.
+fn find_spare(commands: [Command], ends: [Point], machine: Machine) -> List<Bool> {
+  require ends.size == commands.size
+  claim result.size == commands.size
+  claim every at, found in result {
+    found == is_spare(at, result, commands, ends, machine.limits)
+  }
+
+  // `ahead` has the ends of the later stitches that aren't spare, up to the next that has to stay.
+  var spare = List.filled(commands.size, false), ahead = Set<Point>()
+  for at in reverse 0..commands.size {
+    invariant spare.size == commands.size and every i in 0..at { not spare[i] }
+    invariant every i in at..commands.size {
+      spare[i] == is_spare(i, spare, commands, ends, machine.limits)
+    }
+
+    invariant every i in at..commands.size {
+      if is_ahead(i, at, spare, commands) { ahead.has(ends[i]) }
+    }
+
+    invariant every point in ahead {
+      any i in at..commands.size { is_ahead(i, at, spare, commands) and ends[i] == point }
+    }
+
+    if is_mergeable(commands, at) {
+      spare[at] = ahead.all(later => machine.is_tiny(ends[at].offset_to(later)))
+    } else {
+      ahead = Set()
+    }
+
+    if not spare[at] { ahead.add(ends[at]) }
+  }
+
+  spare
 }
 
 // A run keeps its first and last stitches, and a lock keeps the stitch that it starts from.
@@ -63,27 +77,45 @@ pub fn is_mergeable(commands: [Command], at: Size) -> Bool {
     and commands[at + 1] is :move(:stitch, _)
 }
 
-// Says that whatever is merged is a plain stitch, and that its host is a stitch that's kept, close
-// by and in the same unbroken run.
-pub spec fn are_hosts(hosts: [Size], commands: [Command], ends: [Point], limits: Limits) -> Bool {
-  hosts.size == commands.size == ends.size and every at, host in hosts {
-    if host != at {
-      is_mergeable(commands, at)
-        and host < hosts.size
-        and hosts[host] == host
-        and limits.is_tiny(ends[host].x - ends[at].x, ends[host].y - ends[at].y)
-        and is_one_run(commands, at, host)
+// Of two commands that are kept in a row, one is close to each stitch that's merged between them.
+// They're only close to each other if both have to stay.
+pub spec fn is_well_merged(
+  kept: [Bool],
+  commands: [Command],
+  ends: [Point],
+  limits: Limits,
+) -> Bool {
+  kept.size <= ends.size and every b in 0..kept.size {
+    every a in 0..b {
+      if kept[a] and kept[b] and (every i in a + 1..b { not kept[i] }) {
+        (every i in a + 1..b {
+          are_close(ends[i], ends[a], limits) or are_close(ends[i], ends[b], limits)
+        })
+          and if is_mergeable(commands, a) or is_mergeable(commands, b) {
+            not are_close(ends[a], ends[b], limits)
+          }
+      }
     }
   }
 }
 
-pub spec fn is_long_enough(at: Int, previous: Int, ends: [Point], limits: Limits) -> Bool {
-  0 <= previous < at < ends.size
-    and not limits.is_tiny(ends[at].x - ends[previous].x, ends[at].y - ends[previous].y)
+spec fn is_spare(
+  at: Size,
+  spare: [Bool],
+  commands: [Command],
+  ends: [Point],
+  limits: Limits,
+) -> Bool {
+  is_mergeable(commands, at) and every later in at + 1..ends.size {
+    if is_ahead(later, at + 1, spare, commands) { are_close(ends[at], ends[later], limits) }
+  }
 }
 
-pub spec fn is_one_run(commands: [Command], a: Int, b: Int) -> Bool {
-  every i, command in commands {
-    if min(a, b) <= i <= max(a, b) { command is :move(:stitch | :lock, _) }
-  }
+// Says that `later` isn't spare, and that nothing from `first` until then has to stay.
+spec fn is_ahead(later: Int, first: Size, spare: [Bool], commands: [Command]) -> Bool {
+  spare.get(later) == false and every i in first..later { is_mergeable(commands, i) }
+}
+
+spec fn are_close(a: Point, b: Point, limits: Limits) -> Bool {
+  limits.is_tiny(b.x - a.x, b.y - a.y)
 }

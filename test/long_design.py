@@ -67,6 +67,16 @@ def kept_stops(original, scale):
     def is_tiny(a, b):
         return (a[1] - b[1]) ** 2 + (a[2] - b[2]) ** 2 < shortest_squared
 
+    def thinned(first, middle, last):
+        """Thins the stitches between two stops, and tries again without any that leaves the last tiny."""
+        chosen = []
+        for at, stitch in enumerate(middle):
+            if not is_tiny(stitch, middle[chosen[-1]] if chosen else first):
+                chosen.append(at)
+        if chosen and is_tiny(middle[chosen[-1]], last):
+            return thinned(first, middle[: chosen[-1]] + middle[chosen[-1] + 1 :], last)
+        return [middle[at] for at in chosen]
+
     # `middle` has the plain stitches since the last stop that can't be merged.
     kept, middle = [], []
     kinds = [None] + [c.kind for c in original] + [None]
@@ -75,11 +85,8 @@ def kept_stops(original, scale):
         if c.kind == "stitch" and before in SEWN and after == "stitch":
             middle.append(stop)
             continue
-        while middle and is_tiny(middle[-1], stop):
-            middle.pop()
-        for stitch in middle:
-            if not is_tiny(stitch, kept[-1]):
-                kept.append(stitch)
+        if middle:
+            kept += thinned(kept[-1], middle, stop)
         kept.append(stop)
         middle = []
     return kept
