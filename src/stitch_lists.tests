@@ -44,6 +44,10 @@ test "each mistake is reported with its line" {
   expect parse([0xff]) fails BadLine { number: 1, mistake: :not_utf8 }
 }
 
+test "a line separator can't hide a lock and a cut in a comment" {
+  expect parse("stitch 9 0\n# Tie off\u{2028}lock 1 0\u{2028}cut\n") fails BadLine { number: 2, .. }
+}
+
 test "any moves read back as they're written" (moves: List<(Kind, i32, i32)>) {
   commands = moves.map(((kind, dx, dy)) => Command.move(kind, Offset { dx, dy }))
   expect parse(format(commands)).design.commands == commands
