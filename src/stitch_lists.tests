@@ -48,6 +48,18 @@ test "a line separator can't hide a lock and a cut in a comment" {
   expect parse("stitch 9 0\n# Tie off\u{2028}lock 1 0\u{2028}cut\n") fails BadLine { number: 2, .. }
 }
 
+test "no kind of line break loses the command after it" {
+  // These are all the mandatory breaks of Unicode's line breaking rules, UAX #14.
+  ending = each("\n", "\r\n", "\r", "\u{b}", "\u{c}", "\u{85}", "\u{2028}", "\u{2029}")
+  first = each("# Grün", "color Red", "step 1mm", "stitch 1 2", "cut")
+  text = "{first}{ending}lock 1 0\n"
+  if ending.ends_with("\n") {
+    expect parse(text).design.commands.last() is some(:move(:lock, _))
+  } else {
+    expect parse(text) fails BadLine { number: 1, .. }
+  }
+}
+
 test "any moves read back as they're written" (moves: List<(Kind, i32, i32)>) {
   commands = moves.map(((kind, dx, dy)) => Command.move(kind, Offset { dx, dy }))
   expect parse(format(commands)).design.commands == commands
