@@ -28,5 +28,5 @@
 - Thread that isn't cut counts as a straight float across jumps. Colors with exactly the same name are added together.
 - A jump takes as long as a stitch. A `color` line takes no time before the first stitch, and after it counts as a change even if the name is the same.
 - The summary is also printed on standard error, unless the list itself is going to the terminal. The original's comments aren't copied.
-- Lines end with LF or CR LF. A list with a lone CR inside a line is refused, since the commands after it could be taken for a comment or a color's name.
+- Lines end with LF or CR LF. A list with any other break inside a line, such as a lone CR, a form feed or a Unicode line separator, is refused, since the commands after it could be taken for a comment or a color's name.
 - To keep the arithmetic exact, a length has at most six decimals, and a position is at most 10^18 steps from the start. A move limit has to allow one diagonal step.

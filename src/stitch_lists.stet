@@ -6,7 +6,7 @@ pub data StitchList { step: Length?, design: Design }
 
 pub table Mistake | message: Str {
   not_utf8        | "this isn't UTF-8 text"
-  lone_return     | "a line has to end with LF or CR LF, and not with CR alone"
+  stray_break     | "a line has to end with LF or CR LF, and not with CR alone or another break"
   unknown_word    | "expected stitch, lock, jump, cut, color or step"
   bad_move        | "a move takes two whole numbers of steps, as in `stitch 12 -5`"
   out_of_reach    | "this move ends more than 10^18 steps from the start"
@@ -17,6 +17,9 @@ pub table Mistake | message: Str {
 }
 
 pub data BadLine { number: Int, mistake: Mistake }
+
+// CR, vertical tab, form feed, next line, line separator and paragraph separator.
+const other_line_breaks = ["\r", "\u{b}", "\u{c}", "\u{85}", "\u{2028}", "\u{2029}"]
 
 pub fn parse(bytes: [u8]) -> StitchList {
   var list = StitchList { step: none, design: Design() }, number = 0
@@ -31,7 +34,7 @@ pub fn parse(bytes: [u8]) -> StitchList {
 fn StitchList.add_line(edit self, bytes: [u8]) {
   // An editor may show a new line there, whose command would be lost in a comment or a color's
   // name.
-  if bytes.has('\r') { fail Mistake.lone_return }
+  if other_line_breaks.any(mark => bytes.contains(mark)) { fail Mistake.stray_break }
   if bytes.starts_with("#") { return }
   line = bytes.utf8() else fail Mistake.not_utf8
   word = line.words().first() else return

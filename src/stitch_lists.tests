@@ -28,8 +28,8 @@ test "each mistake is reported with its line" {
     ("jump 1000000000000000000 0", :out_of_reach),
     ("jump 0 -9000000000000000000", :out_of_reach),
     ("jump 0 1000000000000000000", :out_of_reach),
-    ("# Tie off\rlock 1 0\rcut", :lone_return),
-    ("color Red\rlock 1 0\rcut\r", :lone_return),
+    ("# Tie off\rlock 1 0\rcut", :stray_break),
+    ("color Red\rlock 1 0\rcut\r", :stray_break),
     ("cut 1 2", :bad_cut),
     ("color", :bad_color),
     ("color a\u{1b}b", :bad_color),
