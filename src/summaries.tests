@@ -97,6 +97,11 @@ test "a short stitch that has to stay gets a warning" {
     == "Warning: 1 stitch under the shortest couldn't be merged"
 }
 
+test "a short stitch gets a warning after a jump that shrinks to nothing" {
+  expect summary("stitch 100 0, jump 4 0, stitch 6 0, stitch 100 0").last()
+    == "Warning: 1 stitch under the shortest couldn't be merged"
+}
+
 test "a lock that shrinks to nothing gets a warning" {
   expect summary("lock 0 0, lock 3 0, lock -3 0, lock 10 0").last()
     == "Warning: 2 locking stitches shrank to no length, and may not hold"
