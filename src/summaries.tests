@@ -1,3 +1,4 @@
+import ./designs { Kind }
 import ./helpers { design_of, length, usual_limits }
 import ./lengths { Hoop }
 import ./machines { Limits }
@@ -100,6 +101,34 @@ test "a short stitch that has to stay gets a warning" {
 test "a short stitch gets a warning after a jump that shrinks to nothing" {
   expect summary("stitch 100 0, jump 4 0, stitch 6 0, stitch 100 0").last()
     == "Warning: 1 stitch under the shortest couldn't be merged"
+}
+
+type Nudge = Int where -3 <= it <= 3
+
+test "each stitch that's close to its thread's last hole counts as short" (
+  threads: List<List<(Kind, Nudge, Nudge)>>,
+) {
+  ending = each("cut", "color Red")
+  var text = "", expected = 0
+  for moves in threads {
+    var x = 0, y = 0, holes = List<(Kind, Int, Int)>()
+    for (kind, dx, dy) in moves {
+      text.add("{kind.name} {dx} {dy}, ")
+      x += dx
+      y += dy
+      if kind is not :jump { holes.push((kind, x, y)) }
+    }
+
+    text.add("{ending}, ")
+    for at in 1..holes.size {
+      (_, from_x, from_y) = holes[at - 1]
+      (kind, to_x, to_y) = holes[at]
+      is_close = (to_x - from_x).pow(2) + (to_y - from_y).pow(2) < 3 * 3
+      if kind is :stitch and is_close { expected += 1 }
+    }
+  }
+
+  expect short_stitch_count(design_of(text), Machine(usual_limits())) == expected
 }
 
 test "a lock that shrinks to nothing gets a warning" {
