@@ -22,6 +22,7 @@
 - A stitch is tiny if it's under the shortest stitch on the new grid, measured from the last one that's kept.
 - The first and last stitches of a run, and the stitch that a lock starts from, are never merged. If a last stitch, or one that a lock starts from, would be left tiny, the one before it goes instead.
 - The longest stitch wins over the shortest, so dividing can leave short pieces if the two are close. The summary warns of them.
+- The warning of short stitches measures each plain stitch from its thread's last hole, even across jumps. The first one in the list, or after a cut or a color change, has no last hole.
 - An added stitch is within half a step, on each axis, of the line between its move's rounded ends.
 - A long lock is divided into plain stitches and one last lock.
 - A lock that rounds to no length is written as `lock 0 0`, and the summary warns that it may not hold.

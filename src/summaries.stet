@@ -1,7 +1,7 @@
 // What the person at the machine needs to know about a converted design.
 import unicode
 import ./converting { Conversion }
-import ./designs { Design }
+import ./designs { Design, Point }
 import ./estimates { Counts, Pace }
 import ./hoops { fits_hoop }
 import ./lengths { Length }
@@ -85,12 +85,20 @@ fn warnings(original: Design, conversion: Conversion, machine: Machine) -> List<
   lines
 }
 
-// A lock is meant to be short, and a run's first stitch only puts the needle in.
+// A stitch is measured from its thread's last hole, even across jumps. A lock is meant to be short.
 fn short_stitch_count(design: Design, machine: Machine) -> Int {
-  var count = 0, is_in_run = false
-  for command in design.commands {
-    if is_in_run and command is :move(:stitch, offset) and machine.is_tiny(offset) { count += 1 }
-    is_in_run = command.is_sewn()
+  var count = 0, last_hole: Point? = none
+  for at, command in design.commands {
+    match command {
+      :move(:jump, _) => {}
+      :move(kind, _) => {
+        hole = design.positions[at + 1]
+        is_short = last_hole is some(last) and machine.is_tiny(last.offset_to(hole))
+        if kind is :stitch and is_short { count += 1 }
+        last_hole = hole
+      }
+      :cut | :color(_) => last_hole = none
+    }
   }
 
   count
