@@ -23,5 +23,15 @@ expect_original_kept in -o link
 expect_original_kept -o in < in
 "$PROGRAM" $machine < in | diff new -
 
+expect_not_written() {
+  code=0
+  "$PROGRAM" $machine "$@" 2> err || code=$?
+  test "$code" = 3
+  grep -q "couldn't write the new list" err
+}
+
+ln -s loop loop
+expect_not_written in -o loop
+
 "$PROGRAM" --help > help
 grep -q -- --hoop help
