@@ -31,7 +31,11 @@ expect_not_written() {
 }
 
 ln -s loop loop
-expect_not_written in -o loop
+for out in loop loop/new "$(printf '%0300d' 0)" nowhere/new in/new .; do
+  expect_not_written in -o "$out"
+  expect_not_written -o "$out" < in
+  cat in | expect_not_written -o "$out"
+done
 
 "$PROGRAM" --help > help
 grep -q -- --hoop help
