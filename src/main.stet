@@ -47,6 +47,10 @@ table Fault | exit_code: u8 {
 
 data Failure { fault: Fault, message: Text }
 
+fn write_failure(cause: io.Error) -> Failure {
+  Failure { fault: :output, message: "couldn't write the new list: {cause}" }
+}
+
 fn Options.limits(self) -> Limits {
   Limits {
     step: @step,
@@ -78,7 +82,9 @@ fn read_input(file: Path?, out: Path?) -> List<u8> {
 
 // Converting loses detail, so the original must never be replaced.
 fn refuse_to_replace(original: io.Stat, out: Path?) {
-  if out is some(path) and io.stat(path) is some(existing) and existing.is_same_file(original) {
+  path = out else return
+  found = io.stat(path) catch e { fail write_failure(e) }
+  if found is some(existing) and existing.is_same_file(original) {
     fail Failure { fault: :usage, message: "--out would replace the original list" }
   }
 }
@@ -130,9 +136,7 @@ fn run(options: Options) {
   pace = Pace { speed: options.speed, cut_time: options.cut_time, color_time: options.color_time }
   summary = summaries.summarize(original.design, conversion, machine, pace)
   list = StitchList { step: options.step, design: conversion.design }
-  write_output(options.out?.path(), list, summary) catch e {
-    fail Failure { fault: :output, message: "couldn't write the new list: {e}" }
-  }
+  write_output(options.out?.path(), list, summary) catch e { fail write_failure(e) }
 }
 
 fn hoop_message(outside: OutsideHoop, limits: Limits) -> Text {
