@@ -90,6 +90,8 @@ fn refuse_to_replace(original: io.Stat, out: Path?) {
 }
 
 fn write_output(out: Path?, list: StitchList, summary: [Text]) {
+  claim if succeeds { io.save_or_print returned _ }
+
   io.save_or_print(out, add => {
     add(list.text())
     for line in summary { add("# {line}\n") }
@@ -114,6 +116,13 @@ fn run(options: Options) {
       }
     }
   }
+
+  // All that was read is parsed, and the command only succeeds once it has written the list.
+  claim before stitch_lists.parse(parsed) {
+    any read_input(_, _) returned bytes { parsed == bytes }
+  }
+
+  claim if succeeds { write_output returned _ }
 
   machine = Machine(options.limits()) catch e { fail Failure { fault: :usage, message: e.message } }
   input = read_input(options.file?.path(), options.out?.path()) catch io.Error(e) {
