@@ -63,8 +63,16 @@ pub table Unusable | message: Str {
   crossed_limits   | "--min-stitch is longer than --max-stitch"
 }
 
+// Both move limits allow one diagonal step, and the shortest stitch isn't over the longest.
+pub spec fn Limits.are_usable(self) -> Bool {
+  excess(2, @step, @max_stitch) <= 0
+    and excess(2, @step, @max_jump) <= 0
+    and spans(@max_stitch, 1, @min_stitch)
+}
+
 pub fn Machine.new(limits: Limits) -> Machine {
   claim if succeeds { result.limits == limits }
+  claim succeeds == limits.are_usable()
 
   stitch = squared_steps(limits.max_stitch, limits.step, :floor)
   jump = squared_steps(limits.max_jump, limits.step, :floor)
