@@ -1,10 +1,14 @@
 # Notes
 
 ## Open questions
-- **How is a locking stitch known?** The spec gives no format, so the list marks each one as `lock`. A tie-off that's written as plain `stitch` lines isn't recognized, and can be merged.
+- **How is a locking stitch known?** The spec gives no format, so the list marks each one as `lock`. A tie-off that's written as plain `stitch` lines isn't recognized, and can be merged away with no warning. The alternative is to take stitches that double back at a run's end for locks, which would also keep some tiny stitches that aren't.
 - **Is a move's limit on its length, or on each axis?** It's taken to be on its length, which is safe on both kinds of machine.
 - **Where does the design sit in the hoop?** Wherever it fits. No move is added to center it, and the summary says where to start the needle.
 - **What if a stitch is too short and can't be merged?** The rules below win over the shortest stitch, so it's kept, and the summary warns of it.
+- **Is a run's first move sewn, or does it only bring the needle there?** It's taken to be sewn, even at the start or straight after a cut. So it counts toward the size and the thread, and `cut`, `lock 200 0` gets plain stitches along the way, before its lock. The alternative is to treat it as travel, and divide it into jumps.
+- **Should tiny jumps be merged too?** The spec merges tiny moves, but every jump is kept, even `jump 0 0`, since some machines take a row of jumps as a cut.
+- **Should a finished size that's equal to the hoop always fit?** If the hoop isn't a whole number of steps, it can round up and be refused, as with `--width 4in --hoop 4x4in --step 1/6mm`. The alternative is to shrink the design by less than a step.
+- **Is there a most that a new list may hold?** There's no cap, and the list is built in memory, at about 80 bytes a move. So a mistyped step and move limit, such as 0.000001mm and 0.000002mm, can use it all up. The alternative is to refuse a list over some number of moves.
 
 ## Rules that always hold
 1. Every stitch that's kept lands within half a machine step of its true position on each axis, however long my design is.

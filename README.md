@@ -62,18 +62,19 @@ These hold for any design, size and machine.
 
 **The command** (src/main.stet)
 - The list that it goes to write is the one that it parsed, converted at the size and for the machine that the options give.
+- It parses all that it read, and a conversion only succeeds if the call that saves or prints the list did.
+- A machine is refused only if a move limit is under one diagonal step, or its shortest stitch is over its longest.
 
 ### Where the proofs stop
 
 - They begin once the list and the options have been read, and end before anything is turned into text. So the start is proved as a number, and the line that prints it is only tested.
 - They're about runs that finish. Overflow, indexes and some preconditions are checked at run time, and would stop the program. Time and memory aren't proved.
-- The claims share a few small helpers with the code, such as `Point.offset_to` and `Offset.length_squared`. A slip in those is left to the tests.
 
 ## What's only tested
 
-- Reading and writing the list's text, and reading lengths and options, including that a usable machine is accepted.
+- Reading and writing the list's text, and reading lengths and options.
 - The summary's text, and its size, counts, thread, time and warnings.
 - The messages and exit codes.
-- That `--out` is saved whole or not at all, and never replaces the original.
+- That `--out` is saved whole or not at all, and doesn't replace an original that's given by name or by `< FILE`. It can't tell where a pipe comes from, or stop your shell's `>` or `>>` from writing to the original.
 
 test/long_design.py also puts a million stitches through the built program. It checks the printed position of every stitch, lock, jump, cut and color change against exact fractions and a plain model of merging, along with the move limits and the summary's figures. That conversion takes under a second, and about 200 MB.
