@@ -47,12 +47,9 @@ pub fn convert(original: Design, scale: Scale, machine: Machine) -> Conversion {
       and conversion.adds_only_pieces()
       and keeps_move_limits(conversion.design.commands, machine.limits)
     invariant count_written(conversion.indexes) == conversion.design.commands.size
-    invariant every i in 0..=at {
-      0 <= count_written(conversion.indexes[..i]) <= conversion.design.commands.size
-    }
-
-    invariant conversion.follows_moves(machine)
     invariant every point in conversion.design.positions { travel.holds(point) }
+
+    // Each move that's kept ends at its placed point, which is where merging measured it.
     invariant every i, index in conversion.indexes {
       if index is some(j) and original.commands[i] is :move(_, _) {
         conversion.design.positions[j + 1] == placed[i + 1]
@@ -134,7 +131,6 @@ fn append(edit design: Design, command: Command, target: Point, machine: Machine
   stops = divide(design.end(), target, machine.reach(kind))
   spec before = design
   for at in 1..stops.size {
-    invariant design.commands.size == before.commands.size + at - 1
     invariant design.end() == stops[at - 1]
     invariant design.positions[before.commands.size..] == stops[..at]
     invariant every j in before.commands.size..design.commands.size {
