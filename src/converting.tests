@@ -29,7 +29,7 @@ test "a slanted move is divided along its line, and one at the limit is left who
 }
 
 test "a stitch that merging makes too long is divided" {
-  expect converted("stitch 9 0, stitch 2 0, stitch 50 0") == "stitch 9 0, stitch 26 0, stitch 26 0"
+  expect converted("lock 9 0, stitch 2 0, stitch 50 0") == "lock 9 0, stitch 26 0, stitch 26 0"
 }
 
 test "locks, cuts and colors stay when the design shrinks to a dot" {
@@ -40,19 +40,19 @@ test "locks, cuts and colors stay when the design shrinks to a dot" {
 
 test "a run's ends stay, however tiny" {
   for ending in ["cut", "color Red", "jump 9 9", "lock 1 0"] {
-    expect converted("jump 9 0, stitch 1 0, stitch 9 0, stitch 1 0, {ending}")
-      == "jump 9 0, stitch 1 0, stitch 10 0, {ending}"
+    expect converted("lock 0 0, jump 9 0, stitch 1 0, stitch 9 0, stitch 1 0, {ending}")
+      == "lock 0 0, jump 9 0, stitch 1 0, stitch 10 0, {ending}"
   }
 }
 
 test "merging doesn't leave a tiny stitch where a run doubles back at its end" {
   ending = each("cut", "color Red", "jump 9 9", "lock 1 0")
-  expect converted("stitch 10 0, stitch 10 0, stitch 2 0, stitch -3 0, {ending}")
-    == "stitch 10 0, stitch 12 0, stitch -3 0, {ending}"
+  expect converted("lock 10 0, stitch 10 0, stitch 2 0, stitch -3 0, {ending}")
+    == "lock 10 0, stitch 12 0, stitch -3 0, {ending}"
 }
 
 test "an outline that's sewn twice keeps both passes" {
-  twice = "stitch 10 0, stitch 0 10, stitch -10 -10, ".repeat(2) + "cut"
+  twice = "lock 0 0, " + "stitch 10 0, stitch 0 10, stitch -10 -10, ".repeat(2) + "cut"
   expect converted(twice) == twice
 }
 
@@ -118,8 +118,11 @@ test "cuts and color changes happen where they did" (actions: List<Action>) {
 }
 
 fn expect_no_needless_tiny_stitch(moves: [(Nudge, Nudge)]) {
-  original = design_from(moves.map(((dx, dy)) => Action.tiny(dx, dy)))
-  commands = convert(original, same_size, roomy_machine()).design.commands
+  // The lock marks the thread, and the jump starts a new run in it.
+  opening: List<Action> = [:move(:lock, 0, 0), :move(:jump, 0, 0)]
+  original = design_from(opening + moves.map(((dx, dy)) => Action.tiny(dx, dy)))
+  conversion = convert(original, same_size, roomy_machine())
+  commands = conversion.design.commands[opening.size..]
 
   // The run's two ends have to stay, however close they are.
   if commands.size <= 2 { return }

@@ -62,9 +62,9 @@ test "the finished size is in inches or millimeters" with scenarios {
 
 test "by default, jumps have the stitch's limit and only repeats are merged" with scenarios {
   with_tool(() => {
-    input = "step 1mm\njump 8 0\nstitch 2 0\nstitch 0 0\nstitch 1 0\nstitch 2 0\n"
+    input = "step 1mm\njump 8 0\nlock 2 0\nstitch 0 0\nstitch 1 0\nstitch 2 0\n"
     options = "--step 1mm --max-stitch 4mm --hoop 4x4in"
-    stitches = "stitch 2 0\nstitch 1 0\nstitch 2 0\n"
+    stitches = "lock 2 0\nstitch 1 0\nstitch 2 0\n"
     expect run_command(options, input: input).stdout.contains("\njump 4 0\njump 4 0\n{stitches}")
     expect run_command("{options} --max-jump 8mm", input: input).stdout.contains("\njump 8 0\n")
   })
