@@ -4,8 +4,9 @@ import ./designs { Command, Design, Kind, Point, origin }
 import ./dividing { divide, is_between, is_division }
 import ./hoops { fits_hoop, fits_when_rounded, place_in_hoop }
 import ./machines { Limits, Machine }
-import ./merging { choose_kept, is_mergeable, is_well_merged }
+import ./merging { choose_kept, find_mergeable, is_well_merged }
 import ./scaling { Scale, is_in_register, is_rounded }
+import ./threads { is_unmarked_tie }
 
 // For each original command, `indexes` has its index in `design`, or none if it was merged. For a
 // move that was divided, that's the index of its last piece.
@@ -20,6 +21,7 @@ pub fn convert(original: Design, scale: Scale, machine: Machine) -> Conversion {
   }
 
   claim if succeeds { result.keeps_run_ends(original) }
+  claim if succeeds { result.keeps_unmarked_ties(original) }
   claim if succeeds { result.merges_tiny_stitches(original, machine.limits) }
   claim if succeeds { result.adds_only_pieces() }
   claim if succeeds { result.follows_moves(machine) }
@@ -29,7 +31,8 @@ pub fn convert(original: Design, scale: Scale, machine: Machine) -> Conversion {
 
   placed = place_in_hoop(original.positions, scale, machine)
   spec travel = Bounds.around(placed)
-  kept = choose_kept(original.commands, placed[1..], machine)
+  mergeable = find_mergeable(original.commands)
+  kept = choose_kept(mergeable, placed[1..], machine)
 
   // The needle starts inside the rectangle.
   prove placed[0] == origin
@@ -66,7 +69,7 @@ pub fn convert(original: Design, scale: Scale, machine: Machine) -> Conversion {
     }
   }
 
-  proof merging_carries_over(conversion, original, scale, placed, kept, machine.limits)
+  proof merging_carries_over(conversion, original, scale, placed, mergeable, kept, machine.limits)
   conversion
 }
 
@@ -76,12 +79,14 @@ proof fn merging_carries_over(
   original: Design,
   scale: Scale,
   placed: [Point],
+  mergeable: [Bool],
   kept: [Bool],
   limits: Limits,
 ) {
   require conversion.indexes.size == kept.size == original.commands.size == placed.size - 1
   require every i, point in placed { is_rounded(point, original.positions[i], scale) }
-  require is_well_merged(kept, original.commands, placed[1..], limits)
+  require every i, found in mergeable { found == may_go(original.commands, i) }
+  require is_well_merged(kept, mergeable, placed[1..], limits)
   require every i, index in conversion.indexes {
     if index is some(j) {
       kept[i]
@@ -90,7 +95,7 @@ proof fn merging_carries_over(
           conversion.design.positions[j + 1] == placed[i + 1]
         }
     } else {
-      not kept[i] and is_mergeable(original.commands, i)
+      not kept[i] and mergeable[i]
     }
   }
 
@@ -101,8 +106,8 @@ proof fn merging_carries_over(
   prove every b in 0..kept.size {
     every a in 0..b - 1 {
       if conversion.keeps_in_a_row(a, b) {
-        is_mergeable(original.commands, a + 1)
-          and is_mergeable(original.commands, b - 1)
+        may_go(original.commands, a + 1)
+          and may_go(original.commands, b - 1)
           and conversion.end_of(a) == placed[a + 1]
           and conversion.end_of(b) == placed[b + 1]
       }
@@ -226,6 +231,12 @@ pub spec fn Conversion.keeps_run_ends(self, original: Design) -> Bool {
   }
 }
 
+pub spec fn Conversion.keeps_unmarked_ties(self, original: Design) -> Bool {
+  every i, index in @indexes {
+    if is_unmarked_tie(original.commands, i) { index is not none }
+  }
+}
+
 // Any other plain stitch is only kept if the stitches to it and from it aren't tiny, before they're
 // divided. So a tiny stitch is only left between two that both have to stay.
 pub spec fn Conversion.merges_tiny_stitches(self, original: Design, limits: Limits) -> Bool {
@@ -241,7 +252,9 @@ pub spec fn Conversion.merges_tiny_stitches(self, original: Design, limits: Limi
 }
 
 spec fn may_go(commands: [Command], at: Int) -> Bool {
-  commands.get(at) is some(:move(:stitch, _)) and not is_run_end(commands, at)
+  commands.get(at) is some(:move(:stitch, _))
+    and not is_run_end(commands, at)
+    and not is_unmarked_tie(commands, at)
 }
 
 pub spec fn Conversion.adds_only_pieces(self) -> Bool {

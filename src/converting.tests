@@ -136,6 +136,16 @@ test "a run is left with no tiny stitch, unless only its ends remain" (
   for size in 0..=moves.size { expect_no_needless_tiny_stitch(moves[..size]) }
 }
 
+test "a thread with no lock keeps five stitches at each end, even if it shrinks to a dot" (
+  moves: List<(Nudge, Nudge)>,
+) {
+  original = design_from(moves.map(((dx, dy)) => Action.tiny(dx, dy)))
+  dot = Scale { numerator: 1, denominator: 1_000_000 }
+  for at, index in convert(original, dot, roomy_machine()).indexes {
+    expect (index is not none) == (at < 5 or at >= moves.size - 5)
+  }
+}
+
 fn roomy_machine() -> Machine {
   side = length("1000000mm")
   Machine(Limits { ..usual_limits(), hoop: Hoop { width: side, height: side } })

@@ -4,7 +4,8 @@ import ./helpers { design_of, usual_limits }
 // of under 3 steps is tiny.
 fn kept_of(text: Str) -> List<Int> {
   design = design_of(text)
-  kept = choose_kept(design.commands, design.positions[1..], Machine(usual_limits()))
+  mergeable = find_mergeable(design.commands)
+  kept = choose_kept(mergeable, design.positions[1..], Machine(usual_limits()))
   List.filled_by(kept.size, at => at).filter(at => kept[at])
 }
 
@@ -30,6 +31,11 @@ test "a run's last stitch takes in each one that would leave it tiny" {
 test "a run keeps its first stitch" {
   opening = each("cut", "color Red", "jump 0 0")
   expect kept_of("stitch 9 0, {opening}, stitch 0 0, stitch 9 0, lock 1 0") == [0, 1, 2, 3, 4]
+}
+
+test "a tie-off's first stitch takes in the one that would leave it tiny" {
+  expect kept_of("stitch 9 0, ".repeat(6) + "stitch 1 0, ".repeat(5))
+    == [0, 1, 2, 3, 4, 6, 7, 8, 9, 10]
 }
 
 test "locks and jumps are kept, however tiny" {

@@ -12,7 +12,7 @@ fn summary(text: Str) -> List<Text> {
 }
 
 test "a summary has the size, the counts, the time and the thread" {
-  red = "color Red, jump -50 0, stitch 0 0, stitch 10 0, stitch 990 0, cut"
+  red = "color Red, jump -50 0, lock 0 0, stitch 10 0, stitch 990 0, cut"
   expect summary("{red}, color Navy blue, stitch 0 -300") == [
     "Size: 10.00 x 3.00 mm",
     "Start the needle at x -4.50 mm, y 1.50 mm from the hoop's center",

@@ -20,19 +20,29 @@ SEWN = ("stitch", "lock")
 Command = namedtuple("Command", "kind dx dy x y")
 
 
+def planned_commands(rng):
+    """Yields long threads with a lock at both ends, and then short ones with jumps and few locks."""
+    for thread in range(10_000):
+        if thread % 500 == 0:
+            yield f"color Thread {thread % 7}"
+        yield from ["jump", "lock"] + ["stitch"] * 98 + ["lock", "cut"]
+    for thread in range(2_000):
+        yield from rng.choices(["stitch", "jump", "lock"], [90, 9, 1], k=rng.randint(0, 30))
+        yield rng.choice(["cut", f"color Thread {thread % 7}"])
+
+
 def wandering_design():
-    """Yields runs of stitches that stay in an off-center rectangle, each with a lock at both ends."""
+    """Gives the planned commands moves that stay in an off-center rectangle."""
     rng, x, y = random.Random(1), 0, 0
-    for run in range(10_000):
-        if run % 500 == 0:
-            yield f"color Thread {run % 7}"
-        for kind in ["jump", "lock"] + ["stitch"] * 98 + ["lock"]:
-            reach = 400 if kind == "jump" else rng.choice([4, 60])
-            dx, dy = rng.randint(-reach, reach), rng.randint(-reach, reach)
-            dx, dy = (-dx if abs(x + dx - 300) > 1000 else dx), (-dy if abs(y + dy + 200) > 900 else dy)
-            x, y = x + dx, y + dy
-            yield f"{kind} {dx} {dy}"
-        yield "cut"
+    for kind in planned_commands(rng):
+        if kind not in LIMITS:
+            yield kind
+            continue
+        reach = 400 if kind == "jump" else rng.choice([4, 60])
+        dx, dy = rng.randint(-reach, reach), rng.randint(-reach, reach)
+        dx, dy = (-dx if abs(x + dx - 300) > 1000 else dx), (-dy if abs(y + dy + 200) > 900 else dy)
+        x, y = x + dx, y + dy
+        yield f"{kind} {dx} {dy}"
 
 
 def trace(lines):
@@ -45,6 +55,22 @@ def trace(lines):
             yield Command(kind, dx, dy, x, y)
         elif kind not in ("step", "#"):
             yield Command(line, 0, 0, x, y)
+
+
+def threads(commands):
+    """Returns the indexes of each thread's stitches and locks."""
+    found = [[]]
+    for at, c in enumerate(commands):
+        if c.kind in SEWN:
+            found[-1].append(at)
+        elif c.kind != "jump":
+            found.append([])
+    return [thread for thread in found if thread]
+
+
+def unmarked_ties(commands):
+    unmarked = [t for t in threads(commands) if all(commands[at].kind != "lock" for at in t)]
+    return {at for thread in unmarked for at in thread[:5] + thread[-5:]}
 
 
 def sewn_size(commands):
@@ -78,11 +104,11 @@ def kept_stops(original, scale):
         return [middle[at] for at in chosen]
 
     # `middle` has the plain stitches since the last stop that can't be merged.
-    kept, middle = [], []
+    kept, middle, ties = [], [], unmarked_ties(original)
     kinds = [None] + [c.kind for c in original] + [None]
-    for before, c, after in zip(kinds, original, kinds[2:]):
+    for at, (before, c, after) in enumerate(zip(kinds, original, kinds[2:])):
         stop = (c.kind, nearest[c.x], nearest[c.y])
-        if c.kind == "stitch" and before in SEWN and after == "stitch":
+        if c.kind == "stitch" and before in SEWN and after == "stitch" and at not in ties:
             middle.append(stop)
             continue
         if middle:
@@ -142,13 +168,16 @@ def check_summary(summary, converted, merged, added):
     time = Fraction(60 * (stitches + jumps), 800) + 5 * cuts + 30 * changes
     assert abs(3600 * hours + 60 * minutes + seconds - time) <= Fraction(1, 2)
 
-    # Every jump in this design follows a cut, so no thread floats.
-    meters = Counter()
+    meters, hole = Counter(), None
     for c in converted:
         if c.kind.startswith("color "):
-            color = c.kind[len("color "):]
+            color, hole = c.kind[len("color "):], None
+        elif c.kind == "cut":
+            hole = None
         elif c.kind in SEWN:
-            meters[color] += math.hypot(c.dx, c.dy) * STEP.numerator / STEP.denominator / 1000
+            steps = (math.dist(hole, (c.x - c.dx, c.y - c.dy)) if hole else 0) + math.hypot(c.dx, c.dy)
+            meters[color] += steps * STEP.numerator / STEP.denominator / 1000
+            hole = (c.x, c.y)
     for label, length in [("Thread:", sum(meters.values())), *meters.items()]:
         assert abs(numbers(f" *{label} +N m")[0] - length) < 0.00051, label
 
@@ -159,7 +188,7 @@ output = subprocess.run(command, input="\n".join(lines), stdout=subprocess.PIPE,
 original, converted = list(trace(lines)), list(trace(output.stdout.splitlines()))
 
 assert output.stdout.startswith("step 1/6mm\n")
-assert landmarks(original) == landmarks(converted) and len(landmarks(original)) == 30_020
+assert landmarks(original) == landmarks(converted) and len(landmarks(original)) == 32_309
 stops = kept_stops(original, WIDTH / STEP / sewn_size(original)[0])
 check_positions(stops, converted)
 check_limits(converted)

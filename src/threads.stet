@@ -1,0 +1,66 @@
+// A thread is the stitches and locks between one cut or color change and the next, or the list's
+// start or end. A jump doesn't end one.
+import ./designs { Command, Kind }
+
+// A list can't say which plain stitches are ties, so this many at each end of a thread are kept.
+const tie_stitches = 5
+
+// Says whether each command is a plain stitch that's taken for part of a tie.
+pub fn find_ties(commands: [Command]) -> List<Bool> {
+  claim result.size == commands.size
+  claim every at, found in result { found == is_unmarked_tie(commands, at) }
+
+  var ties = List<Bool>(), before = 0, thread = Tally.of_thread(commands, 0)
+  for at, command in commands {
+    is_stitch = command is :move(:stitch, _)
+    after = thread.stitches - before - 1
+    ties.push(is_stitch and thread.locks == 0 and min(before, after) < tie_stitches)
+    if is_stitch { before += 1 }
+    if command is :cut | :color(_) {
+      before = 0
+      thread = Tally.of_thread(commands, at + 1)
+    }
+  }
+
+  ties
+}
+
+data Tally { stitches: Int = 0, locks: Int = 0 }
+
+// Counts from `first` to the end of its thread.
+fn Tally.of_thread(commands: [Command], first: Size) -> Tally {
+  require first <= commands.size
+  claim result.stitches == count_from(commands, first, :stitch)
+  claim result.locks == count_from(commands, first, :lock)
+
+  var tally = Tally {}
+  for at in first..commands.size {
+    match commands[at] {
+      :move(:stitch, _) => tally.stitches += 1
+      :move(:lock, _) => tally.locks += 1
+      :move(:jump, _) => {}
+      :cut | :color(_) => break
+    }
+  }
+
+  tally
+}
+
+// Says that this is one of the first five or last five stitches of a thread that has no lock.
+pub spec fn is_unmarked_tie(commands: [Command], at: Int) -> Bool {
+  commands.get(at) is some(:move(:stitch, _))
+    and count_before(commands, at, :lock) + count_from(commands, at, :lock) == 0
+    and (count_before(commands, at, :stitch) < 5 or count_from(commands, at, :stitch) <= 5)
+}
+
+// The number of moves of this kind that are before `at`, since the last cut or color change.
+spec fn count_before(commands: [Command], at: Int, kind: Kind) -> Int {
+  some(:move(found, _)) = commands.get(at - 1) else return 0
+  count_before(commands, at - 1, kind) + if found == kind { 1 } else { 0 }
+}
+
+// The number from `at` on, until the next cut or color change.
+spec fn count_from(commands: [Command], at: Int, kind: Kind) -> Int {
+  some(:move(found, _)) = commands.get(at) else return 0
+  count_from(commands, at + 1, kind) + if found == kind { 1 } else { 0 }
+}
