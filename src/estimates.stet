@@ -13,9 +13,13 @@ pub fn thread_by_color(design: Design, step: Length) -> Map<Text?, F64> {
       :move(:stitch | :lock, _) => {
         (start, end) = (design.positions[at], design.positions[at + 1])
 
-        // Thread that isn't cut floats straight across, whichever way the jumps went.
-        floating = if attached_at is some(hole) { distance(hole, start) } else { 0.0 }
-        totals.get_or_insert(color, 0.0) += (floating + distance(start, end)) * step_mm
+        // Thread that isn't cut floats straight across, whichever way the jumps went. A thread's
+        // first move uses none, but its color is still listed.
+        edit total = totals.get_or_insert(color, 0.0)
+        if attached_at is some(hole) {
+          total += (distance(hole, start) + distance(start, end)) * step_mm
+        }
+
         attached_at = end
       }
       :cut => attached_at = none

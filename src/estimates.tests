@@ -5,18 +5,24 @@ fn thread(text: Str) -> List<Text> {
 }
 
 test "a color's stitches and locks are added up, each time it's used" {
-  expect thread("color Red, stitch 6 8, color Blue, lock 0 2, color Red, stitch -4 0")
-    == ["Red 7", "Blue 1"]
+  (red, blue) = ("color Red, stitch 0 0", "color Blue, stitch 0 0")
+  expect thread("{red}, stitch 6 8, {blue}, lock 0 2, {red}, stitch -4 0") == ["Red 7", "Blue 1"]
+}
+
+test "a thread's first move uses none, and its color is still listed" {
+  first = each("stitch 6 8", "lock 6 8", "jump 5 5, stitch 6 8")
+  expect thread("{first}, stitch 2 0, cut, {first}, color Red, {first}") == ["none 1", "Red 0"]
 }
 
 test "stitches need no color, and a color that sews nothing isn't listed" {
-  expect thread("stitch 2 0, color Red, jump 5 5") == ["none 1"]
+  expect thread("stitch 0 0, stitch 2 0, color Red, jump 5 5") == ["none 1"]
 }
 
 test "jumps take thread only if it's attached at both ends" {
-  expect thread("stitch 2 0, jump 6 0, jump 0 8, stitch 2 0") == ["none 7"]
-  expect thread("jump 9 9, stitch 2 0, cut, jump 6 8, stitch 2 0, jump 9 9") == ["none 2"]
-  expect thread("stitch 2 0, jump 6 8, color Red, stitch 2 0") == ["none 1", "Red 1"]
+  run = "stitch 0 0, stitch 2 0"
+  expect thread("{run}, jump 6 0, jump 0 8, stitch 2 0") == ["none 7"]
+  expect thread("jump 9 9, {run}, cut, jump 6 8, {run}, jump 9 9") == ["none 2"]
+  expect thread("{run}, jump 6 8, color Red, {run}") == ["none 1", "Red 1"]
 }
 
 test "the first color isn't a change" {

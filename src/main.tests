@@ -207,3 +207,23 @@ test "a thread has no ties around a jump in its middle" with scenarios {
     """
   expect_conversion("--max-stitch 7mm --min-stitch 0.3mm", original, converted, summary)
 }
+
+test "a short thread is only merged if it has a lock" with scenarios {
+  original = "color Red, lock 0 0, stitch 30 0, stitch 1 0, stitch 29 0, color Blue, stitch 0 30, "
+    + "stitch -30 0, stitch -1 0, stitch -29 0"
+  converted = "color Red, lock 0 0, stitch 30 0, stitch 30 0, color Blue, stitch 0 30, "
+    + "stitch -30 0, stitch -1 0, stitch -29 0"
+  summary = """
+    Size: 6.00 x 3.00 mm
+    Start the needle at x -3.00 mm, y -1.50 mm from the hoop's center
+    7 stitches, 0 jumps, 0 cuts, 1 color change
+    Merged 1 tiny stitch, and added 0 moves to divide long ones
+    Sewing time: about 0:00:31 at 800 stitches a minute
+    Thread: 0.012 m
+      Red   0.006 m
+      Blue  0.006 m
+    Warning: 1 stitch under the shortest couldn't be merged
+
+    """
+  expect_conversion("--max-stitch 7mm --min-stitch 0.3mm", original, converted, summary)
+}

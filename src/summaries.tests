@@ -13,12 +13,12 @@ fn summary(text: Str) -> List<Text> {
 
 test "a summary has the size, the counts, the time and the thread" {
   red = "color Red, jump -50 0, lock 0 0, stitch 10 0, stitch 990 0, cut"
-  expect summary("{red}, color Navy blue, stitch 0 -300") == [
+  expect summary("{red}, color Navy blue, stitch 0 0, stitch 0 -300") == [
     "Size: 10.00 x 3.00 mm",
     "Start the needle at x -4.50 mm, y 1.50 mm from the hoop's center",
-    "4 stitches, 1 jump, 1 cut, 1 color change",
+    "5 stitches, 1 jump, 1 cut, 1 color change",
     "Merged 1 tiny stitch, and added 1 move to divide long ones",
-    "Sewing time: about 0:01:10 at 60 stitches a minute",
+    "Sewing time: about 0:01:11 at 60 stitches a minute",
     "Thread: 0.013 m",
     "  Red        0.010 m",
     "  Navy blue  0.003 m",

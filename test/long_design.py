@@ -175,7 +175,7 @@ def check_summary(summary, converted, merged, added):
         elif c.kind == "cut":
             hole = None
         elif c.kind in SEWN:
-            steps = (math.dist(hole, (c.x - c.dx, c.y - c.dy)) if hole else 0) + math.hypot(c.dx, c.dy)
+            steps = math.dist(hole, (c.x - c.dx, c.y - c.dy)) + math.hypot(c.dx, c.dy) if hole else 0
             meters[color] += steps * STEP.numerator / STEP.denominator / 1000
             hole = (c.x, c.y)
     for label, length in [("Thread:", sum(meters.values())), *meters.items()]:
