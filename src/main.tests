@@ -227,3 +227,11 @@ test "a short thread is only merged if it has a lock" with scenarios {
     """
   expect_conversion("--max-stitch 7mm --min-stitch 0.3mm", original, converted, summary)
 }
+
+test "a design that's flat without its first move is refused" with scenarios {
+  with_tool(() => {
+    options = "--step 0.1mm --max-stitch 7mm --hoop 100x100mm --width 10mm"
+    expect run_command(options, input: list_of("stitch 50 0, stitch 0 30"))
+      == refusal(1, "the stitches don't extend in the direction whose size you gave")
+  })
+}

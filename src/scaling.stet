@@ -5,6 +5,7 @@ import ./bounds { Bounds, is_tight }
 import ./designs { Coordinate, Design, Point, reach }
 import ./lengths { Length, Term }
 import ./stitch_lists { StitchList }
+import ./threads { is_first_stitch, starts_thread }
 
 type Divisor = i128 where 1 <= it <= 2_000_000_000_000_000_000_000_000_000_000_000_000
 
@@ -58,7 +59,7 @@ fn Scale.is_below(self, other: Scale) -> Bool {
   left.compare(right) < 0
 }
 
-// Returns the bounds of both ends of every stitch, so that stray jumps don't count toward the size.
+// Returns the bounds of what's sewn. Jumps and the travel to a thread's first stitch don't count.
 pub fn sewn_bounds(design: Design) -> Bounds? {
   claim (result is none) == stitch_ends(design).is_empty()
   claim if result is some(sewn) { is_tight(sewn, stitch_ends(design)) }
@@ -67,19 +68,25 @@ pub fn sewn_bounds(design: Design) -> Bounds? {
   for at, command in design.commands {
     invariant ends == range_list(0, at).flat_map(i => ends_of(design, i))
 
-    if command.is_sewn() { ends.extend(design.positions[at..at + 2]) }
+    if starts_thread(design.commands, at) {
+      ends.push(design.positions[at + 1])
+    } else if command.is_sewn() {
+      ends.extend(design.positions[at..at + 2])
+    }
   }
 
   if ends.is_empty() { none } else { Bounds.around(ends) }
 }
 
-// Both ends of every stitch and lock.
+// The end of each thread's first stitch or lock, and both ends of every other.
 pub spec fn stitch_ends(design: Design) -> [Point] {
   range_list(0, design.commands.size).flat_map(at => ends_of(design, at))
 }
 
 spec fn ends_of(design: Design, at: Int) -> [Point] {
-  if design.commands.get(at) is some(:move(:stitch | :lock, _)) {
+  if is_first_stitch(design.commands, at) {
+    [design.positions[at + 1]]
+  } else if design.commands.get(at) is some(:move(:stitch | :lock, _)) {
     design.positions[at..at + 2]
   } else {
     []

@@ -2,7 +2,7 @@ import ./designs { Kind }
 import ./helpers { length }
 
 // It sews 40 by 10 steps, and then jumps far away.
-const sample = "step 1/6mm\nstitch 40 0\nstitch 0 10\njump 500 500"
+const sample = "step 1/6mm\nstitch 0 0\nstitch 40 0\nstitch 0 10\njump 500 500"
 
 // Returns where the design's point (40, 10) lands on a grid of 0.1 mm.
 fn corner(text: Str, size: FinishedSize) -> Point? {
@@ -26,8 +26,9 @@ test "with no size, the design keeps its own" {
 
 test "a straight line can only be sized along its length" {
   side = length("2mm")
-  expect corner("stitch 0 10", FinishedSize { width: side }) fails :flat
-  expect corner("stitch 0 10", FinishedSize { width: side, height: side }) == Point { x: 80, y: 20 }
+  line = "stitch 0 0\nstitch 0 10"
+  expect corner(line, FinishedSize { width: side }) fails :flat
+  expect corner(line, FinishedSize { width: side, height: side }) == Point { x: 80, y: 20 }
 }
 
 test "a list needs stitches and a size" {
@@ -36,8 +37,20 @@ test "a list needs stitches and a size" {
 }
 
 test "a stitch's start counts toward the size, and so does a lock" {
-  text = "jump 100 0\nlock -30 0\njump -10 0\nstitch 0 5"
+  text = "jump 70 0\nstitch 0 0\njump 30 0\nlock -30 0\njump -10 0\nstitch 0 5"
   expect corner(text, FinishedSize { width: length("8mm") }) == Point { x: 80, y: 20 }
+}
+
+test "only the end of a thread's first move counts toward the size" {
+  first = each("stitch 500 0", "lock 500 0", "jump 900 0\nstitch -400 0")
+  text = "{first}\njump -460 0\n{each("cut", "color Red")}\n{first}"
+  expect corner(text, FinishedSize { width: length("8mm") }) == Point { x: 80, y: 20 }
+}
+
+test "a single stitch is flat, but can keep its own size" {
+  dot = "step 1/6mm\nstitch 40 10"
+  expect corner(dot, FinishedSize { width: length("8mm"), height: length("8mm") }) fails :flat
+  expect corner(dot, FinishedSize {}) == Point { x: 67, y: 17 }
 }
 
 test "on the machine's grid, a design is within a step of its finished width" (
@@ -45,8 +58,12 @@ test "on the machine's grid, a design is within a step of its finished width" (
   width_mm: u8,
 ) {
   var design = Design(), x = 0, sewn_xs = List<Coordinate>()
-  for (kind, dx) in moves + [(Kind.stitch, i8(1))] {
-    if kind is not :jump { sewn_xs.extend([x, x + dx]) }
+  for (kind, dx) in moves + [(Kind.stitch, i8(0)), (Kind.stitch, i8(1))] {
+    if kind is not :jump {
+      if not sewn_xs.is_empty() { sewn_xs.push(x) }
+      sewn_xs.push(x + dx)
+    }
+
     x += dx
     design.move_to(kind, Point { x, y: 0 })
   }

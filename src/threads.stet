@@ -5,6 +5,20 @@ import ./designs { Command, Kind }
 // A list can't say which plain stitches are ties, so this many at each end of a thread are kept.
 const tie_stitches = 5
 
+// Says whether this is its thread's first stitch or lock, whose move is only travel.
+pub fn starts_thread(commands: [Command], at: Size) -> Bool {
+  require at < commands.size
+  claim result == is_first_stitch(commands, at)
+
+  // Only a stitch or a lock looks back, so a long row of jumps is passed over just once.
+  if not commands[at].is_sewn() { return false }
+  for earlier in reverse 0..at {
+    if commands[earlier] is not :move(:jump, _) { return not commands[earlier].is_sewn() }
+  }
+
+  true
+}
+
 // Says whether each command is a plain stitch that's taken for part of a tie.
 pub fn find_ties(commands: [Command]) -> List<Bool> {
   claim result.size == commands.size
@@ -44,6 +58,15 @@ fn Tally.of_thread(commands: [Command], first: Size) -> Tally {
   }
 
   tally
+}
+
+pub spec fn is_first_stitch(commands: [Command], at: Int) -> Bool {
+  commands.get(at) is some(:move(:stitch | :lock, _)) and is_unsewn(commands, at)
+}
+
+// Says that the needle hasn't gone into the fabric before `at`, since the last cut or color change.
+pub spec fn is_unsewn(commands: [Command], at: Int) -> Bool {
+  count_before(commands, at, :stitch) == 0 and count_before(commands, at, :lock) == 0
 }
 
 // Says that this is one of the first five or last five stitches of a thread that has no lock.

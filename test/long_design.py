@@ -74,8 +74,9 @@ def unmarked_ties(commands):
 
 
 def sewn_size(commands):
-    xs = [x for c in commands if c.kind in SEWN for x in (c.x - c.dx, c.x)]
-    ys = [y for c in commands if c.kind in SEWN for y in (c.y - c.dy, c.y)]
+    later = [commands[at] for thread in threads(commands) for at in thread[1:]]
+    xs = [c.x for c in commands if c.kind in SEWN] + [c.x - c.dx for c in later]
+    ys = [c.y for c in commands if c.kind in SEWN] + [c.y - c.dy for c in later]
     return max(xs) - min(xs), max(ys) - min(ys)
 
 
