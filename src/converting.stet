@@ -1,12 +1,12 @@
 // Converts a design for a machine. The claims on `convert` are the rules in NOTES.md.
 import ./bounds { Bounds }
-import ./designs { Command, Design, Kind, Point, origin }
+import ./designs { Command, Design, Kind, Offset, Point, origin }
 import ./dividing { divide, is_between, is_division }
 import ./hoops { fits_hoop, fits_when_rounded, place_in_hoop }
-import ./machines { Limits, Machine }
+import ./machines { Limits, Machine, Reach }
 import ./merging { choose_kept, find_mergeable, is_well_merged }
 import ./scaling { Scale, is_in_register, is_rounded }
-import ./threads { is_unmarked_tie }
+import ./threads { is_first_stitch, is_unmarked_tie, starts_thread }
 
 // For each original command, `indexes` has its index in `design`, or none if it was merged. For a
 // move that was divided, that's the index of its last piece.
@@ -23,8 +23,9 @@ pub fn convert(original: Design, scale: Scale, machine: Machine) -> Conversion {
   claim if succeeds { result.keeps_run_ends(original) }
   claim if succeeds { result.keeps_unmarked_ties(original) }
   claim if succeeds { result.merges_tiny_stitches(original, machine.limits) }
-  claim if succeeds { result.adds_only_pieces() }
-  claim if succeeds { result.follows_moves(machine) }
+  claim if succeeds { result.adds_only_pieces(original) }
+  claim if succeeds { result.follows_moves(original, machine) }
+  claim if succeeds { result.keeps_thread_starts(original, scale) }
   claim if succeeds { keeps_move_limits(result.design.commands, machine.limits) }
   claim if succeeds { fits_hoop(result.design.positions, machine.limits) }
   claim succeeds == fits_when_rounded(original.positions, scale, machine.limits)
@@ -47,9 +48,8 @@ pub fn convert(original: Design, scale: Scale, machine: Machine) -> Conversion {
     // The rules already hold for the part that's done.
     invariant conversion.keeps_register(original, scale)
       and conversion.keeps_order()
-      and conversion.adds_only_pieces()
+      and conversion.adds_only_pieces(original)
       and keeps_move_limits(conversion.design.commands, machine.limits)
-    invariant count_written(conversion.indexes) == conversion.design.commands.size
     invariant every point in conversion.design.positions { travel.holds(point) }
 
     // Each move that's kept ends at its placed point, which is where merging measured it.
@@ -62,7 +62,8 @@ pub fn convert(original: Design, scale: Scale, machine: Machine) -> Conversion {
     if kept[at] {
       // A move between two points of the rectangle stays inside it.
       prove travel.holds(conversion.design.end()) and travel.holds(placed[at + 1])
-      append(edit conversion.design, command, placed[at + 1], machine)
+      is_travel = starts_thread(original.commands, at)
+      append(edit conversion.design, command, placed[at + 1], is_travel, machine)
       conversion.indexes.push(conversion.design.commands.size - 1)
     } else {
       conversion.indexes.push(none)
@@ -116,7 +117,8 @@ proof fn merging_carries_over(
 }
 
 // Adds a command. If it's a move, it goes to `target` in as many pieces as the machine needs.
-fn append(edit design: Design, command: Command, target: Point, machine: Machine) {
+// `is_travel` says that it's a thread's first stitch or lock.
+fn append(edit design: Design, command: Command, target: Point, is_travel: Bool, machine: Machine) {
   claim (old design.commands).is_prefix_of(design.commands)
   claim (old design.positions).is_prefix_of(design.positions)
   claim design.commands.size > old design.commands.size
@@ -125,15 +127,23 @@ fn append(edit design: Design, command: Command, target: Point, machine: Machine
     is_between(design.positions[at], (old design).end(), target)
   }
 
-  claim is_written_in(design, old design.commands.size, design.commands.size - 1, machine)
+  claim is_written_in(
+    design,
+    old design.commands.size,
+    design.commands.size - 1,
+    is_travel,
+    machine,
+  )
   claim design.end() == if command is :move(_, _) { target } else { (old design).end() }
   claim every j in old design.commands.size..design.commands.size {
     is_allowed(design.commands[j], machine.limits)
-      and (j == design.commands.size - 1 or is_piece(design.commands, j))
+      and (j == design.commands.size - 1 or is_piece(design.commands[j], command, is_travel))
   }
 
   :move(kind, _) = command else return design.push_in_place(command)
-  stops = divide(design.end(), target, machine.reach(kind))
+  reach = piece_reach(kind, design.end().offset_to(target), is_travel, machine)
+  stops = divide(design.end(), target, reach)
+  leading = piece_kind(kind, is_travel)
   spec before = design
   for at in 1..stops.size {
     invariant design.end() == stops[at - 1]
@@ -142,17 +152,23 @@ fn append(edit design: Design, command: Command, target: Point, machine: Machine
       is_between(design.positions[j + 1], before.end(), target)
         and is_allowed(design.commands[j], machine.limits)
         and design.commands[j] is :move(added, _)
-        and added
-          == if j == before.commands.size + stops.size - 2 { kind } else { piece_kind(kind) }
+        and added == if j == before.commands.size + stops.size - 2 { kind } else { leading }
     }
 
-    design.move_to(if at == stops.size - 1 { kind } else { piece_kind(kind) }, stops[at])
+    design.move_to(if at == stops.size - 1 { kind } else { leading }, stops[at])
   }
 }
 
 // The kind of the pieces that lead up to a divided move's last one.
-fn piece_kind(kind: Kind) -> Kind {
-  if kind.is_sewn { :stitch } else { :jump }
+fn piece_kind(kind: Kind, is_travel: Bool) -> Kind {
+  if kind.is_sewn and not is_travel { :stitch } else { :jump }
+}
+
+// Travel is only divided if it's too long for a stitch. Its pieces then have to fit both limits.
+fn piece_reach(kind: Kind, whole: Offset, is_travel: Bool, machine: Machine) -> Reach {
+  reach = machine.reach(kind)
+  if is_travel and whole.length_squared() > reach { return min(reach, machine.reach(:jump)) }
+  reach
 }
 
 // Each command that's kept does what it did, and leaves the needle within half a step of its true
@@ -257,17 +273,36 @@ spec fn may_go(commands: [Command], at: Int) -> Bool {
     and not is_unmarked_tie(commands, at)
 }
 
-pub spec fn Conversion.adds_only_pieces(self) -> Bool {
-  every j in 0..@design.commands.size {
-    is_piece(@design.commands, j) or any index in @indexes { index is some(kept) and kept == j }
+// A thread's first stitch or lock is still its first, so the needle goes in nowhere before it.
+pub spec fn Conversion.keeps_thread_starts(self, original: Design, scale: Scale) -> Bool {
+  every i, index in @indexes {
+    if is_first_stitch(original.commands, i) {
+      index is some(j)
+        and is_first_stitch(@design.commands, j)
+        and is_in_register(@design.positions[j + 1], original.positions[i + 1], scale)
+    }
+  }
+}
+
+// Nothing follows the last command that's kept, and only its own pieces lead up to each one.
+pub spec fn Conversion.adds_only_pieces(self, original: Design) -> Bool {
+  count_written(@indexes) == @design.commands.size and every i, index in @indexes {
+    if index is some(last) {
+      i < original.commands.size
+        and last < @design.commands.size
+        and every j in count_written(@indexes[..i])..last {
+          is_piece(@design.commands[j], original.commands[i], is_first_stitch(original.commands, i))
+        }
+    }
   }
 }
 
 // All that's added between two kept commands lies on the second one's move.
-pub spec fn Conversion.follows_moves(self, machine: Machine) -> Bool {
+pub spec fn Conversion.follows_moves(self, original: Design, machine: Machine) -> Bool {
   every i, index in @indexes {
     if index is some(last) {
-      is_written_in(@design, count_written(@indexes[..i]), last, machine)
+      is_travel = is_first_stitch(original.commands, i)
+      is_written_in(@design, count_written(@indexes[..i]), last, is_travel, machine)
     }
   }
 }
@@ -281,20 +316,27 @@ pub spec fn count_written(indexes: [Size?]) -> Int {
 }
 
 // Says that the commands from `first` to `last` are one move's pieces, or else a single command.
-pub spec fn is_written_in(design: Design, first: Int, last: Int, machine: Machine) -> Bool {
-  0 <= first <= last < design.commands.size and match design.commands[last] {
-    :move(kind, _) => is_division(design.positions[first..last + 2], machine.reach(kind))
-    else => first == last
-  }
+pub spec fn is_written_in(
+  design: Design,
+  first: Int,
+  last: Int,
+  is_travel: Bool,
+  machine: Machine,
+) -> Bool {
+  if not (0 <= first <= last < design.commands.size) { return false }
+  :move(kind, _) = design.commands[last] else return first == last
+  stops = design.positions[first..last + 2]
+  if not is_travel { return is_division(stops, machine.reach(kind)) }
+
+  whole = design.positions[first].offset_to(design.positions[last + 1])
+  if machine.limits.allow(:stitch, whole) { return first == last }
+  is_division(stops, min(machine.reach(:stitch), machine.reach(:jump)))
 }
 
-// A piece is a jump that leads to a jump, or a plain stitch that leads to a stitch or a lock.
-pub spec fn is_piece(commands: [Command], at: Int) -> Bool {
-  match commands.get(at + 1) {
-    some(:move(:jump, _)) => commands.get(at) is some(:move(:jump, _))
-    some(:move(_, _)) => commands.get(at) is some(:move(:stitch, _))
-    else => false
-  }
+// Jumps lead up to a jump or a thread's first move, and plain stitches to any other stitch or lock.
+pub spec fn is_piece(piece: Command, whole: Command, is_travel: Bool) -> Bool {
+  :move(kind, _) = whole else return false
+  if kind is :jump or is_travel { piece is :move(:jump, _) } else { piece is :move(:stitch, _) }
 }
 
 pub spec fn is_same_action(a: Command, b: Command) -> Bool {

@@ -19,13 +19,22 @@ test "rounding doesn't build up" {
 }
 
 test "each kind of move is divided by its own limit" {
-  expect converted("jump 200 0, stitch -120 0, lock 0 60")
-    == "jump 100 0, jump 100 0, stitch -40 0, stitch -40 0, stitch -40 0, stitch 0 30, lock 0 30"
+  expect converted("lock 0 0, jump 200 0, stitch -120 0, lock 0 60")
+    == "lock 0 0, jump 100 0, jump 100 0, "
+      + "stitch -40 0, stitch -40 0, stitch -40 0, stitch 0 30, lock 0 30"
 }
 
 test "a slanted move is divided along its line, and one at the limit is left whole" {
-  expect converted("stitch 100 -40, stitch -30 40")
-    == "stitch 33 -13, stitch 34 -14, stitch 33 -13, stitch -30 40"
+  expect converted("lock 0 0, stitch 100 -40, stitch -30 40")
+    == "lock 0 0, stitch 33 -13, stitch 34 -14, stitch 33 -13, stitch -30 40"
+}
+
+test "a thread's long first move is divided into jumps, and keeps its kind at the end" {
+  opening = each("", "jump 9 0, ", "lock 0 0, cut, ", "lock 0 0, color Red, jump 0 0, jump 9 0, ")
+  kind = each("stitch", "lock")
+  expect converted("{opening}{kind} 50 0") == "{opening}{kind} 50 0"
+  expect converted("{opening}{kind} 51 0") == "{opening}jump 26 0, {kind} 25 0"
+  expect converted("{opening}{kind} 0 -120") == "{opening}jump 0 -40, jump 0 -40, {kind} 0 -40"
 }
 
 test "a stitch that merging makes too long is divided" {
@@ -114,6 +123,36 @@ test "cuts and color changes happen where they did" (actions: List<Action>) {
     if command is :move(_, _) { continue }
     index = conversion.indexes[at] else panic("only a stitch is merged")
     expect conversion.design.positions[index] == original.positions[at]
+  }
+}
+
+// Returns where the needle first goes in, from the start and after each cut or color change.
+fn first_holes(design: Design) -> List<(Kind, Point)?> {
+  var holes: List<(Kind, Point)?> = [none]
+  for at, command in design.commands {
+    match command {
+      :move(:jump, _) => {}
+      :move(kind, _) => {
+        edit hole = holes[holes.size - 1]
+        if hole is none { hole = (kind, design.positions[at + 1]) }
+      }
+      :cut | :color(_) => holes.push(none)
+    }
+  }
+
+  holes
+}
+
+test "each thread begins where it did, with no move over its limit" (actions: List<Action>) {
+  longest_jump = each(2, 30, 121)
+  max_jump = length("{longest_jump}/10mm")
+  original = design_from(actions)
+  design =
+    convert(original, same_size, Machine(Limits { ..roomy_machine().limits, max_jump })).design
+  expect first_holes(design) == first_holes(original)
+  for command in design.commands {
+    longest = if command is :move(:jump, _) { longest_jump } else { 50 }
+    expect command.offset().length_squared() <= longest * longest
   }
 }
 

@@ -235,3 +235,56 @@ test "a design that's flat without its first move is refused" with scenarios {
       == refusal(1, "the stitches don't extend in the direction whose size you gave")
   })
 }
+
+test "nothing is sewn on the way to a lock after a cut" with scenarios {
+  original = "stitch 0 0, stitch 30 0, cut, lock 200 0, lock 4 0, lock -4 0, stitch 0 100"
+  converted = "stitch 0 0, stitch 30 0, cut, jump 67 0, jump 66 0, lock 67 0, lock 4 0, "
+    + "lock -4 0, stitch 0 50, stitch 0 50"
+  summary = """
+    Size: 23.40 x 10.00 mm
+    Start the needle at x -11.70 mm, y -5.00 mm from the hoop's center
+    7 stitches, 2 jumps, 1 cut, 0 color changes
+    Merged 0 tiny stitches, and added 3 moves to divide long ones
+    Sewing time: about 0:00:06 at 800 stitches a minute
+    Thread: 0.014 m
+      (no color)  0.014 m
+
+    """
+  expect_conversion("--max-stitch 7mm --max-jump 12.1mm", original, converted, summary)
+}
+
+test "the travel to a design doesn't count in its size" with scenarios {
+  original = "stitch 200 200, stitch 30 0, stitch 0 30"
+  converted =
+    "jump 80 80, jump 80 80, jump 80 80, jump 80 80, stitch 80 80, stitch 60 0, " + "stitch 0 60"
+  summary = """
+    Size: 6.00 x 6.00 mm
+    Start the needle at x -23.00 mm, y -23.00 mm from the hoop's center
+    3 stitches, 4 jumps, 0 cuts, 0 color changes
+    Merged 0 tiny stitches, and added 4 moves to divide long ones
+    Sewing time: about 0:00:01 at 800 stitches a minute
+    Thread: 0.012 m
+      (no color)  0.012 m
+
+    """
+  expect_conversion("--max-stitch 12.1mm --width 6mm", original, converted, summary)
+}
+
+test "travel is only divided if it's too long for a stitch, and then fits both limits"
+    with scenarios {
+  original = "stitch 60 0, stitch 0 30, cut, jump 20 0, stitch 90 0, stitch 0 30, jump 20 0, "
+    + "stitch 90 0"
+  converted = "stitch 60 0, stitch 0 30, cut, jump 20 0, jump 30 0, jump 30 0, stitch 30 0, "
+    + "stitch 0 30, jump 20 0, stitch 45 0, stitch 45 0"
+  summary = """
+    Size: 22.00 x 6.00 mm
+    Start the needle at x -14.00 mm, y -3.00 mm from the hoop's center
+    6 stitches, 4 jumps, 1 cut, 0 color changes
+    Merged 0 tiny stitches, and added 3 moves to divide long ones
+    Sewing time: about 0:00:06 at 800 stitches a minute
+    Thread: 0.017 m
+      (no color)  0.017 m
+
+    """
+  expect_conversion("--max-stitch 7mm --max-jump 3mm", original, converted, summary)
+}

@@ -123,10 +123,11 @@ def check_positions(stops, converted):
     """Checks that the new list goes to each stop in turn, and adds only the pieces of long moves."""
     reach = {kind: math.floor((limit / STEP) ** 2) for kind, limit in LIMITS.items()}
     first = start_x = start_y = 0
+    has_sewn = False
     for kind, x, y in stops:
         last = first
         while (converted[last].x, converted[last].y) != (x, y):
-            assert converted[last].kind == ("jump" if kind == "jump" else "stitch"), (kind, x, y)
+            assert converted[last].kind == ("stitch" if kind in SEWN and has_sewn else "jump"), (kind, x, y)
             last += 1
         assert converted[last].kind == kind, (kind, x, y)
 
@@ -136,6 +137,8 @@ def check_positions(stops, converted):
             assert 2 * abs((piece.x - start_x) * count - dx * done) <= count, piece
             assert 2 * abs((piece.y - start_y) * count - dy * done) <= count, piece
         first, start_x, start_y = last + 1, x, y
+        if kind != "jump":
+            has_sewn = kind in SEWN
     assert first == len(converted)
 
 

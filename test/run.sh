@@ -5,7 +5,7 @@ set -eu
 machine='--step 0.1mm --max-stitch 7mm --hoop 4x4in'
 
 printf 'step 1mm\nstitch 10 0\ncut\n' > in
-printf 'step 0.1mm\nstitch 50 0\nstitch 50 0\ncut\n' > expected
+printf 'step 0.1mm\njump 50 0\nstitch 50 0\ncut\n' > expected
 "$PROGRAM" in $machine -o new
 grep -v '^#' new | diff expected -
 
