@@ -6,7 +6,7 @@ import ./hoops { fits_hoop, fits_when_rounded, place_in_hoop }
 import ./machines { Limits, Machine, Reach }
 import ./merging { choose_kept, find_mergeable, is_well_merged }
 import ./scaling { Scale, is_in_register, is_rounded }
-import ./threads { is_first_stitch, is_unmarked_tie, starts_thread }
+import ./threads { is_first_stitch, is_unmarked_tie, is_unsewn, jumps_sew_nothing, starts_thread }
 
 // For each original command, `indexes` has its index in `design`, or none if it was merged. For a
 // move that was divided, that's the index of its last piece.
@@ -71,6 +71,14 @@ pub fn convert(original: Design, scale: Scale, machine: Machine) -> Conversion {
   }
 
   proof merging_carries_over(conversion, original, scale, placed, mergeable, kept, machine.limits)
+  prove every at in 0..original.commands.size {
+    if is_unsewn(original.commands, at) {
+      conversion.indexes[at] is some(j) and is_unsewn(conversion.design.commands, j)
+    }
+  } by {
+    stays_unsewn(conversion, original, scale, at)
+  }
+
   conversion
 }
 
@@ -116,9 +124,30 @@ proof fn merging_carries_over(
   }
 }
 
+// Up to a thread's first stitch, only jumps are written.
+proof fn stays_unsewn(conversion: Conversion, original: Design, scale: Scale, at: Size) {
+  require at < conversion.indexes.size == original.commands.size
+  require conversion.keeps_register(original, scale)
+  require conversion.keeps_run_ends(original)
+  require conversion.adds_only_pieces(original)
+  require every i, index in conversion.indexes {
+    index is not none or original.commands[i].is_sewn()
+  }
+
+  claim if is_unsewn(original.commands, at) {
+    conversion.indexes[at] is some(j) and is_unsewn(conversion.design.commands, j)
+  }
+
+  if at > 0 { stays_unsewn(conversion, original, scale, at - 1) }
+  if is_unsewn(original.commands, at) and conversion.indexes[at] is some(last) {
+    jumps_sew_nothing(conversion.design.commands, count_written(conversion.indexes[..at]), last)
+  }
+}
+
 // Adds a command. If it's a move, it goes to `target` in as many pieces as the machine needs.
 // `is_travel` says that it's a thread's first stitch or lock.
 fn append(edit design: Design, command: Command, target: Point, is_travel: Bool, machine: Machine) {
+  proved require if is_travel { command.is_sewn() }
   claim (old design.commands).is_prefix_of(design.commands)
   claim (old design.positions).is_prefix_of(design.positions)
   claim design.commands.size > old design.commands.size
@@ -144,6 +173,13 @@ fn append(edit design: Design, command: Command, target: Point, is_travel: Bool,
   reach = piece_reach(kind, design.end().offset_to(target), is_travel, machine)
   stops = divide(design.end(), target, reach)
   leading = piece_kind(kind, is_travel)
+  prove every offset: Offset {
+    if offset.length_squared() <= reach {
+      machine.limits.allow(kind, offset)
+        and (stops.size == 2 or machine.limits.allow(leading, offset))
+    }
+  }
+
   spec before = design
   for at in 1..stops.size {
     invariant design.end() == stops[at - 1]
@@ -289,7 +325,7 @@ pub spec fn Conversion.adds_only_pieces(self, original: Design) -> Bool {
   count_written(@indexes) == @design.commands.size and every i, index in @indexes {
     if index is some(last) {
       i < original.commands.size
-        and last < @design.commands.size
+        and count_written(@indexes[..i]) <= last < @design.commands.size
         and every j in count_written(@indexes[..i])..last {
           is_piece(@design.commands[j], original.commands[i], is_first_stitch(original.commands, i))
         }

@@ -25,6 +25,7 @@ fn is_inside_run(commands: [Command], at: Size) -> Bool {
 // Says whether each command is kept. `ends` has the point on the machine's grid where each ends.
 pub fn choose_kept(mergeable: [Bool], ends: [Point], machine: Machine) -> List<Bool> {
   require ends.size == mergeable.size
+  proved require mergeable.first() != true and mergeable.last() != true
   claim result.size == mergeable.size
   claim every at, is_kept in result { is_kept or mergeable[at] }
   claim is_well_merged(result, mergeable, ends, machine.limits)

@@ -13,6 +13,8 @@ pub fn starts_thread(commands: [Command], at: Size) -> Bool {
   // Only a stitch or a lock looks back, so a long row of jumps is passed over just once.
   if not commands[at].is_sewn() { return false }
   for earlier in reverse 0..at {
+    invariant is_unsewn(commands, at) == is_unsewn(commands, earlier)
+
     if commands[earlier] is not :move(:jump, _) { return not commands[earlier].is_sewn() }
   }
 
@@ -26,6 +28,11 @@ pub fn find_ties(commands: [Command]) -> List<Bool> {
 
   var ties = List<Bool>(), before = 0, thread = Tally.of_thread(commands, 0)
   for at, command in commands {
+    invariant ties.size == at and every i, found in ties { found == is_unmarked_tie(commands, i) }
+    invariant before == count_before(commands, at, :stitch)
+    invariant thread.stitches == before + count_from(commands, at, :stitch)
+    invariant thread.locks == count_before(commands, at, :lock) + count_from(commands, at, :lock)
+
     is_stitch = command is :move(:stitch, _)
     after = thread.stitches - before - 1
     ties.push(is_stitch and thread.locks == 0 and min(before, after) < tie_stitches)
@@ -49,6 +56,10 @@ fn Tally.of_thread(commands: [Command], first: Size) -> Tally {
 
   var tally = Tally {}
   for at in first..commands.size {
+    invariant count_from(commands, first, :stitch)
+      == tally.stitches + count_from(commands, at, :stitch)
+    invariant count_from(commands, first, :lock) == tally.locks + count_from(commands, at, :lock)
+
     match commands[at] {
       :move(:stitch, _) => tally.stitches += 1
       :move(:lock, _) => tally.locks += 1
@@ -78,12 +89,24 @@ pub spec fn is_unmarked_tie(commands: [Command], at: Int) -> Bool {
 
 // The number of moves of this kind that are before `at`, since the last cut or color change.
 spec fn count_before(commands: [Command], at: Int, kind: Kind) -> Int {
+  claim result >= 0
+
   some(:move(found, _)) = commands.get(at - 1) else return 0
   count_before(commands, at - 1, kind) + if found == kind { 1 } else { 0 }
 }
 
 // The number from `at` on, until the next cut or color change.
 spec fn count_from(commands: [Command], at: Int, kind: Kind) -> Int {
+  decreases max(commands.size - at, 0)
+
   some(:move(found, _)) = commands.get(at) else return 0
   count_from(commands, at + 1, kind) + if found == kind { 1 } else { 0 }
+}
+
+pub proof fn jumps_sew_nothing(commands: [Command], first: Int, end: Int) {
+  require 0 <= first <= end <= commands.size and is_unsewn(commands, first)
+  require every at in first..end { commands[at] is :move(:jump, _) }
+  claim is_unsewn(commands, end)
+
+  if first < end { jumps_sew_nothing(commands, first, end - 1) }
 }
