@@ -40,6 +40,8 @@ pub fn convert(original: Design, scale: Scale, machine: Machine) -> Conversion {
   var conversion = Conversion { design: Design(), indexes: [] }
   for at, command in original.commands {
     invariant conversion.indexes.size == at
+
+    // The commands that have an index are those that merging kept.
     invariant every i, index in conversion.indexes { (index is not none) == kept[i] }
     invariant if at == 0 or kept[at - 1] {
       is_in_register(conversion.design.end(), original.positions[at], scale)

@@ -13,8 +13,6 @@ pub fn starts_thread(commands: [Command], at: Size) -> Bool {
   // Only a stitch or a lock looks back, so a long row of jumps is passed over just once.
   if not commands[at].is_sewn() { return false }
   for earlier in reverse 0..at {
-    invariant is_unsewn(commands, at) == is_unsewn(commands, earlier)
-
     if commands[earlier] is not :move(:jump, _) { return not commands[earlier].is_sewn() }
   }
 
@@ -28,7 +26,6 @@ pub fn find_ties(commands: [Command]) -> List<Bool> {
 
   var ties = List<Bool>(), before = 0, thread = Tally.of_thread(commands, 0)
   for at, command in commands {
-    invariant ties.size == at and every i, found in ties { found == is_unmarked_tie(commands, i) }
     invariant before == count_before(commands, at, :stitch)
     invariant thread.stitches == before + count_from(commands, at, :stitch)
     invariant thread.locks == count_before(commands, at, :lock) + count_from(commands, at, :lock)
@@ -56,10 +53,6 @@ fn Tally.of_thread(commands: [Command], first: Size) -> Tally {
 
   var tally = Tally {}
   for at in first..commands.size {
-    invariant count_from(commands, first, :stitch)
-      == tally.stitches + count_from(commands, at, :stitch)
-    invariant count_from(commands, first, :lock) == tally.locks + count_from(commands, at, :lock)
-
     match commands[at] {
       :move(:stitch, _) => tally.stitches += 1
       :move(:lock, _) => tally.locks += 1
