@@ -23,6 +23,7 @@ This prints a summary, which is also at the end of the new list, as comments:
 - `--width` or `--height` sets the finished size, and the design keeps its proportions. With both, it fits within them. With neither, it keeps the size that its `step` line gives it.
 - `--speed`, `--cut-time` and `--color-time` adjust the sewing time. `--help` has the defaults.
 - Thread lengths are for top thread lying on the fabric. Allow more for the fabric's thickness, tails and the bobbin.
+- The new list has no cap on its size, and is built in memory. A move takes about 80 bytes, and so does each of the original's. A mistyped step and move limit, such as 0.000001mm and 0.000002mm, can use up all of your memory.
 
 It exits with 1 if the list is wrong or doesn't fit the hoop, with 2 for a wrong option or a file that it can't read, and with 3 if it can't write the new list.
 
@@ -34,26 +35,36 @@ Each line has one command. DX and DY are whole numbers of steps from the previou
 |-|-|
 | `step 0.1mm` | The length of this list's steps. It's optional, and comes first. |
 | `stitch DX DY` | Move, and sew. |
-| `lock DX DY` | A locking stitch. **Mark tie-ins and tie-offs this way, or they can be merged.** |
+| `lock DX DY` | A locking stitch, which is never merged. |
 | `jump DX DY` | Move without sewing. |
 | `cut` | Cut the thread. |
 | `color NAME` | Change to this thread. |
+
+### How a thread begins and ends
+
+A *thread* is the stitches and locks between one cut or color change and the next, or the list's start or end. A jump doesn't end a thread.
+
+- In a thread with no `lock`, the first five and last five stitches are taken for its ties, and are never merged. **A longer tie, or one in the middle of a thread, has to be marked with `lock`, or it can be merged.**
+- A thread with any `lock` is taken to have all of its ties marked. So if you mark its tie-in, mark its tie-off too.
+- A thread's first stitch or lock is travel, and the needle only goes in at its end. Only that end counts toward the size, and the move uses no thread. If it's over the longest stitch, jumps lead up to its last piece.
 
 ## What's proved
 
 These hold for any design, size and machine.
 
 **The size** (src/scaling.stet)
+- What's sewn is the end of each thread's first stitch or lock, and both ends of every other.
 - Before rounding and merging, what's sewn is exactly as wide or as tall as you asked, and no larger than the other side if you gave both. With no size, it's as large as its `step` line makes it.
 - A list can always be scaled, unless it has no stitches, has no size, or is flat in each direction whose size you gave.
 
 **The new list** (src/converting.stet)
 - Every stitch, lock and jump that's kept ends within half a machine step of its exactly scaled position, on each axis. Every cut and color change happens that close to its own position too.
 - No stitch or jump is longer than its limit, in any direction.
-- Every lock, jump, cut and color change is kept. So are a run's first and last stitches, and the stitch that a lock starts from. All that's kept stays in order, and keeps its kind.
+- Every lock, jump, cut and color change is kept. So are a run's first and last stitches, the stitch that a lock starts from, and the first five and last five stitches of a thread with no lock. All that's kept stays in order, and keeps its kind.
+- Each thread's first stitch or lock is kept, and the needle goes into the fabric nowhere before it.
 - A stitch is only removed if it would have landed closer than the shortest stitch to the one that's kept just before it or just after it, with no jump, cut or color change between them.
 - Within a run, a stitch is only left under the shortest if both it and the one before it have to stay. That's measured before dividing.
-- A move is only divided if it's over its limit. A jump is divided into jumps, and a stitch or a lock gets plain stitches that lead up to it. Nothing else is added.
+- A move is only divided if it's over its limit. A jump is divided into jumps. A thread's first stitch or lock gets jumps that lead up to it, under the smaller of the two limits, and any other gets plain stitches. Nothing else is added.
 - The pieces are evenly spread along their move. On each axis, each ends within half a step of its share of the line between the move's rounded ends, and none has no length.
 
 **The hoop** (src/hoops.stet, src/starts.stet)
