@@ -1,7 +1,7 @@
 # Notes
 
 ## Open questions
-- **Should a thread's first lock get the warning that it shrank to no length?** Its move is only travel, so its length doesn't help it hold. It's still warned of, as any lock is. The alternative is to leave it out of that count.
+- **Should a `jump 0 0` be left out of a DST file?** It's written, as every jump is. But three in a row are a cut there, and shrinking a design can make them. Between two stitches of a thread, they get the warning about rows of jumps.
 
 ## Rules that always hold
 A *thread* is the stitches and locks between one cut or color change and the next, or the list's start or end. A jump doesn't end a thread, but it does end a *run*.
@@ -14,6 +14,8 @@ A *thread* is the stitches and locks between one cut or color change and the nex
 6. A jump is never sewn, and a stitch never becomes a jump, apart from the travel to a thread's first stitch.
 7. If I haven't marked a thread's locks, its first five and last five stitches are all in the new list.
 8. The needle never goes into the fabric before a thread's first stitch, and that stitch is still sewn, within half a step of its true position.
+9. A DST file puts the needle in exactly where the text list would, in the same order, and nowhere else.
+10. When I read back a DST file that I wrote, every cut and color change is still there, in its place.
 
 ## Other rules
 - A move's limit is on its length, and not on each axis.
@@ -30,7 +32,7 @@ A *thread* is the stitches and locks between one cut or color change and the nex
 - An added stitch is within half a step, on each axis, of the line between its move's rounded ends.
 - A thread's first stitch or lock is written whole if it's within the longest stitch. A longer one is divided under the smaller of the longest stitch and the longest jump, into jumps and one last piece of its own kind. The summary counts those as jumps, and as added moves.
 - Any other long lock is divided into plain stitches and one last lock.
-- A lock that rounds to no length is written as `lock 0 0`, and the summary warns that it may not hold.
+- A lock that rounds to no length is written as `lock 0 0`, and the summary warns that it may not hold. There's no warning for a lock that's its thread's first move, which is only travel.
 - A thread's first stitch or lock uses no thread, and a color that has no other is listed with 0.000 m.
 - Thread that isn't cut counts as a straight float across jumps. Colors with exactly the same name are added together.
 - A jump takes as long as a stitch. A `color` line takes no time before the first stitch, and after it counts as a change even if the name is the same.
@@ -38,3 +40,19 @@ A *thread* is the stitches and locks between one cut or color change and the nex
 - Lines end with LF or CR LF. A list with any other break inside a line, such as a lone CR, a form feed or a Unicode line separator, is refused, since the commands after it could be taken for a comment or a color's name.
 - A new list may have any number of moves.
 - To keep the arithmetic exact, a length has at most six decimals, and a position is at most 10^18 steps from the start. A move limit has to allow one diagonal step.
+
+### Reading DST
+- Any input that begins `LA:` is DST, whatever its name. The rest of its 512-byte header is ignored, and so is all that follows its end, which is any record whose third byte is `F3`.
+- It's converted as a list that begins with `step 0.1mm` and `color 1` would be. Its changes are `color 2`, `color 3` and so on.
+- A change that moves is a jump and then the change. It isn't a jump record, so it ends a row of them and doesn't count in it.
+- In a row of jump records, each three successive ones of no length, counted from the left, become one `cut`. Opposite bits cancel, so a jump that only sets those has no length.
+- A row of three or more jump records with no such three gets a `cut` before it, if it directly follows a stitch. Its jumps stay.
+- A file with no end is refused. So is a record for sequins, or one that lacks a fixed 1, and the first of those is reported even if there's no end.
+
+### Writing DST
+- A DST file needs a step of 0.1 mm, and move limits of at most 12.1 mm. That's checked before anything is read, and the first of `--step`, `--max-stitch` and `--max-jump` that's wrong is named.
+- A stitch, lock or jump is one record, which never sets opposite bits. A lock becomes a stitch, a cut three jumps of no length, and a `color` a change of no length. The list's first `color` writes nothing if it comes before anything is sewn.
+- A cut's *place* is its position, and the stitches and color changes that come before it. So `jump 0 0` and then `cut` may read back as `cut` and then `jump 0 0`.
+- The header's label is the first 16 characters of the file's name, without its folder or `.dst`. A character outside printable ASCII becomes `_`, as does a byte that isn't UTF-8. Its extents are those of the whole path, with the start and the jumps.
+- A design is refused if a number doesn't fit the header: over 9,999,999 records, 999 color changes or 99,999 steps from the start.
+- The summary is the text list's, and goes only to standard error. It ends with a warning if there are rows of three or more jumps between two stitches or locks of one thread.
