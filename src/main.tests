@@ -143,11 +143,15 @@ test "a reader that goes away ends the tool with 141" with scenarios {
 // Takes commands with commas between them.
 fn list_of(commands: Str) -> Text { "step 0.1mm\n{commands.replace(", ", "\n")}\n" }
 
-fn expect_conversion(options: Str, original: Str, converted: Str, summary: Str) {
+fn printed_list(commands: Str, summary: Str) -> CommandResult {
   comments = summary.lines().map(line => "# {line}\n").join("")
+  CommandResult { stdout: list_of(commands) + comments, stderr: summary }
+}
+
+fn expect_conversion(options: Str, original: Str, converted: Str, summary: Str) {
   with_tool(() => {
     expect run_command("--step 0.1mm --hoop 100x100mm {options}", input: list_of(original))
-      == CommandResult { stdout: list_of(converted) + comments, stderr: summary }
+      == printed_list(converted, summary)
   })
 }
 
@@ -287,4 +291,24 @@ test "travel is only divided if it's too long for a stitch, and then fits both l
 
     """
   expect_conversion("--max-stitch 7mm --max-jump 3mm", original, converted, summary)
+}
+
+test "there's no warning that a thread's first lock shrank" with scenarios {
+  original = "step 0.01mm\nlock 1 0\nstitch 99 0\nlock 1 0\ncut\nlock 0 1\nstitch 0 99\n"
+  converted = "lock 0 0, stitch 10 0, lock 0 0, cut, lock 0 0, stitch 0 10"
+  summary = """
+    Size: 1.00 x 1.00 mm
+    Start the needle at x -0.50 mm, y -0.50 mm from the hoop's center
+    5 stitches, 0 jumps, 1 cut, 0 color changes
+    Merged 0 tiny stitches, and added 0 moves to divide long ones
+    Sewing time: about 0:00:05 at 800 stitches a minute
+    Thread: 0.002 m
+      (no color)  0.002 m
+    Warning: 1 locking stitch shrank to no length, and may not hold
+
+    """
+  with_tool(() => {
+    expect run_command("--step 0.1mm --max-stitch 7mm --hoop 100x100mm", input: original)
+      == printed_list(converted, summary)
+  })
 }

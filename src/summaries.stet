@@ -8,6 +8,7 @@ import ./lengths { Length }
 import ./machines { Machine }
 import ./scaling
 import ./starts { Start }
+import ./threads { starts_thread }
 
 pub fn summarize(
   original: Design,
@@ -104,10 +105,12 @@ fn short_stitch_count(design: Design, machine: Machine) -> Int {
   count
 }
 
+// A lock that starts its thread is only travel, so its length doesn't help it hold.
 fn collapsed_lock_count(original: Design, conversion: Conversion) -> Int {
   var count = 0
   for at, command in original.commands {
     if command is :move(:lock, offset) and offset.length_squared() > 0 {
+      if starts_thread(original.commands, at) { continue }
       index = conversion.indexes[at] else panic("a lock is never merged")
       if conversion.design.commands[index].offset().length_squared() == 0 { count += 1 }
     }

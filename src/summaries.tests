@@ -136,6 +136,13 @@ test "a lock that shrinks to nothing gets a warning" {
     == "Warning: 2 locking stitches shrank to no length, and may not hold"
 }
 
+test "a lock is only left out of that warning if it's its thread's first move" {
+  start = each("", "jump 100 0, ", "lock 100 0, cut, ", "lock 100 0, color Red, jump 100 0, ")
+  expect not summary("{start}lock 1 0, stitch 99 0").any(line => line.starts_with("Warning"))
+  expect summary("{start}stitch 100 0, {each("", "jump 100 0, ")}lock 1 0").last()
+    == "Warning: 1 locking stitch shrank to no length, and may not hold"
+}
+
 test "a time is rounded to the second" {
   expect clock_time(3599.5s) == "1:00:00"
   expect clock_time(26h + 61s) == "26:01:01"
