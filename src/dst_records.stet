@@ -24,6 +24,10 @@ pub data Record { action: Action, dx: Steps = 0, dy: Steps = 0 }
 
 pub fn Record.offset(self) -> Offset { Offset { dx: @dx, dy: @dy } }
 
+// There's no record for a cut. Machines make one at this many jumps in a row.
+pub const cut_jumps = 3
+pub const still_jump = Record { action: :jump }
+
 pub table Mistake | message: Str {
   sequins         | "sequins aren't supported"
   no_fixed_bit    | "the two lowest bits of its third byte have to be 1"

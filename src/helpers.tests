@@ -1,3 +1,4 @@
+import codec
 import ./designs { Design }
 import ./lengths { Hoop, Length }
 import ./machines { Limits }
@@ -17,4 +18,10 @@ pub fn usual_limits() -> Limits {
     min_stitch: length("0.3mm"),
     hoop: Hoop { width: length("100mm"), height: length("200mm") },
   }
+}
+
+// Takes the start of the header, and the records in hex.
+pub fn dst_file(header: Str, records: Str) -> List<u8> {
+  bytes = codec.from_hex(records.replace(" ", "")) else panic("{records} isn't hex")
+  concat([header.pad_end(512), bytes])
 }

@@ -2,6 +2,7 @@ import cli
 import io
 import system
 import ./converting
+import ./dst_reading
 import ./estimates { MovesPerMinute, Pace }
 import ./hoops { OutsideHoop }
 import ./lengths { Hoop, Length }
@@ -89,6 +90,26 @@ fn refuse_to_replace(original: io.Stat, out: Path?) {
   }
 }
 
+fn parse_input(input: [u8]) -> StitchList {
+  claim if succeeds {
+    if input.starts_with("LA:") {
+      any dst_reading.parse(parsed) returned read { parsed == input and result == read }
+    } else {
+      any stitch_lists.parse(parsed) returned read { parsed == input and result == read }
+    }
+  }
+
+  if dst_reading.is_dst(input) {
+    return dst_reading.parse(input) catch e {
+      fail Failure { fault: :design, message: e.message() }
+    }
+  }
+
+  stitch_lists.parse(input) catch e {
+    fail Failure { fault: :design, message: "line {e.number}: {e.mistake.message}" }
+  }
+}
+
 fn write_output(out: Path?, list: StitchList, summary: [Text]) {
   claim if succeeds { io.save_or_print returned _ }
 
@@ -105,7 +126,7 @@ fn run(options: Options) {
   // The list that's written is the one that was read, converted at the size and for the machine
   // that the options give. So the claims on `convert` are about what the user gets.
   claim before write_output(_, written, _) {
-    any stitch_lists.parse(_) returned read {
+    any parse_input(_) returned read {
       any converting.convert(design, used_scale, used_machine) returned converted {
         asked = FinishedSize { width: options.width, height: options.height }
         design == read.design
@@ -118,7 +139,7 @@ fn run(options: Options) {
   }
 
   // All that was read is parsed, and the command only succeeds once it has written the list.
-  claim before stitch_lists.parse(parsed) {
+  claim before parse_input(parsed) {
     any read_input(_, _) returned bytes { parsed == bytes }
   }
 
@@ -129,10 +150,7 @@ fn run(options: Options) {
     fail Failure { fault: :usage, message: "{e}" }
   }
 
-  original = stitch_lists.parse(input) catch e {
-    fail Failure { fault: :design, message: "line {e.number}: {e.mistake.message}" }
-  }
-
+  original = parse_input(input)
   size = FinishedSize { width: options.width, height: options.height }
   scale = Scale.for_size(original, size, options.step) catch e {
     fail Failure { fault: :design, message: e.message }

@@ -3,6 +3,7 @@ import server/scenarios {
   CommandResult, check_all_or_nothing, check_concurrent, read_file, run_command, start_command,
   write_file,
 }
+import ./helpers { dst_file }
 
 const leaf =
   "step 1/6mm\ncolor Green\nlock 3 0\nlock -3 0\nstitch 1 0\nstitch 59 0\nstitch 0 20\ncut\n"
@@ -141,11 +142,13 @@ test "a reader that goes away ends the tool with 141" with scenarios {
 }
 
 // Takes commands with commas between them.
-fn list_of(commands: Str) -> Text { "step 0.1mm\n{commands.replace(", ", "\n")}\n" }
+fn list_of(commands: Str, step: Str = "0.1mm") -> Text {
+  "step {step}\n{commands.replace(", ", "\n")}\n"
+}
 
-fn printed_list(commands: Str, summary: Str) -> CommandResult {
+fn printed_list(commands: Str, summary: Str, step: Str = "0.1mm") -> CommandResult {
   comments = summary.lines().map(line => "# {line}\n").join("")
-  CommandResult { stdout: list_of(commands) + comments, stderr: summary }
+  CommandResult { stdout: list_of(commands, step) + comments, stderr: summary }
 }
 
 fn expect_conversion(options: Str, original: Str, converted: Str, summary: Str) {
@@ -310,5 +313,50 @@ test "there's no warning that a thread's first lock shrank" with scenarios {
   with_tool(() => {
     expect run_command("--step 0.1mm --max-stitch 7mm --hoop 100x100mm", input: original)
       == printed_list(converted, summary)
+  })
+}
+
+const dst_options = "--step 0.1mm --max-stitch 7mm --hoop 100x100mm"
+const leaf_header = "LA:leaf            \r\u{1a}"
+
+test "a DST file is converted, whatever its name" with scenarios {
+  records = "000003 000503 005003 00c483 00c483 00c483 000003 000007 0000c3 810003 002003 0000f3"
+  converted = "color 1, stitch 0 0, stitch 15 0, stitch 0 -15, cut, jump 14 0, jump 13 0, "
+    + "jump 14 0, stitch 0 0, stitch 20 0, stitch 20 0, color 2, stitch 1 1, stitch 0 13"
+  summary = """
+    Size: 19.40 x 3.00 mm
+    Start the needle at x -9.70 mm, y 1.50 mm from the hoop's center
+    8 stitches, 3 jumps, 1 cut, 1 color change
+    Merged 0 tiny stitches, and added 1 move to divide long ones
+    Sewing time: about 0:00:36 at 800 stitches a minute
+    Thread: 0.017 m
+      1  0.014 m
+      2  0.003 m
+
+    """
+  with_tool(() => {
+    write_file("leaf.bin", dst_file(leaf_header, "{records} 808080"))
+    expect run_command("leaf.bin --step 0.2mm --max-stitch 7mm --hoop 100x100mm")
+      == printed_list(converted, summary, step: "0.2mm")
+  })
+}
+
+test "a text list is read as text, whatever its name" with scenarios {
+  with_tool(() => {
+    write_file("leaf.dst", leaf)
+    expect run_command("leaf.dst {machine_options}").stdout == converted_leaf
+  })
+}
+
+test "a DST file that can't be sewn is refused" with scenarios {
+  (records, message) = each(
+    ("000003 000503 005003", "the DST file has no end record"),
+    ("000003 000543 0000f3", "record 2: sequins aren't supported"),
+    ("000001 0000f3", "record 1: the two lowest bits of its third byte have to be 1"),
+    ("0000f3", "the list has no stitches"),
+  )
+  with_tool(() => {
+    write_file("short.dst", dst_file(leaf_header, records))
+    expect run_command("short.dst {dst_options}") == refusal(1, message)
   })
 }

@@ -1,0 +1,89 @@
+// Reads a DST file as the stitch list that it stands for.
+import ./designs { Design, Kind }
+import ./dst_records { Mistake, Record, cut_jumps, header_size, still_jump }
+import ./stitch_lists { StitchList }
+
+// A record's number is counted from 1.
+pub type BadFile = no_end | bad_record(number: Int, Mistake)
+
+pub fn BadFile.message(self) -> Text {
+  match self {
+    :no_end => "the DST file has no end record"
+    :bad_record(number, mistake) => "record {number}: {mistake.message}"
+  }
+}
+
+pub fn is_dst(bytes: [u8]) -> Bool { bytes.starts_with("LA:") }
+
+pub fn parse(bytes: [u8]) -> StitchList {
+  StitchList { step: dst_records.step, design: design_from(read_records(bytes)) }
+}
+
+// Returns the records before the end.
+fn read_records(bytes: [u8]) -> List<Record> {
+  var records = List<Record>()
+  loop {
+    at = header_size + 3 * records.size
+    if at + 3 > bytes.size { fail BadFile.no_end }
+    found = Record.read([bytes[at], bytes[at + 1], bytes[at + 2]]) catch mistake {
+      fail BadFile.bad_record(records.size + 1, mistake)
+    }
+
+    record = found else return records
+    records.push(record)
+  }
+}
+
+fn design_from(records: [Record]) -> Design {
+  // Jumps of no length are held back until it's known whether they're a cut.
+  var design = Design(), color = 1, held = 0
+  design.push_in_place(:color("1"))
+  for at, record in records {
+    if record == still_jump {
+      held = (held + 1) % cut_jumps
+      if held == 0 { design.push_in_place(:cut) }
+      continue
+    }
+
+    push_still_jumps(edit design, held)
+    held = 0
+    match record.action {
+      :stitch => {
+        push_move(edit design, :stitch, record)
+        if starts_with_implied_cut(records[at + 1..]) { design.push_in_place(:cut) }
+      }
+      :jump => push_move(edit design, :jump, record)
+      :change => {
+        if record.dx != 0 or record.dy != 0 { push_move(edit design, :jump, record) }
+        color += 1
+        design.push_in_place(:color("{color}"))
+      }
+    }
+  }
+
+  push_still_jumps(edit design, held)
+  design
+}
+
+// A machine cuts at a row of three or more jumps, even if the row doesn't spell out a cut.
+fn starts_with_implied_cut(records: [Record]) -> Bool {
+  var jumps = 0, still = 0
+  for record in records {
+    if record.action is not :jump { break }
+    jumps += 1
+    still = if record == still_jump { still + 1 } else { 0 }
+    if still == cut_jumps { return false }
+  }
+
+  jumps >= cut_jumps
+}
+
+fn push_still_jumps(edit design: Design, count: Int) {
+  for _ in 0..count { push_move(edit design, :jump, still_jump) }
+}
+
+fn push_move(edit design: Design, kind: Kind, record: Record) {
+  design.push(:move(kind, record.offset())) catch _ {
+    panic("no file has enough records to move out of reach")
+  }
+}
