@@ -1,7 +1,34 @@
 // Writes a design as a DST file.
 import ./bounds { Bounds }
 import ./designs { Command, Design }
-import ./dst_records { Action, Record, cut_jumps, end_bytes, header_size, still_jump }
+import ./dst_records { Action, Record, cut_jumps, end_bytes, header_size, max_steps, still_jump }
+import ./lengths { Length }
+import ./machines { Limits }
+
+// Returns a file's name without its folder or `.dst`, or none if it doesn't end in that.
+pub fn design_name(path: [u8]) -> Text? {
+  (folder, name) = path.cut_last('/')
+  (stem, extension) = (name else folder).cut_last('.')
+  if (try extension).equals_no_case_ascii("dst") { stem.utf8_lossy() } else { none }
+}
+
+pub table Unsuited | message: Str {
+  other_step       | "--step has to be 0.1mm for a DST file"
+  long_stitch      | "--max-stitch can be at most 12.1mm for a DST file"
+  long_jump        | "--max-jump can be at most 12.1mm for a DST file"
+}
+
+pub fn check_limits(limits: Limits) {
+  step = limits.step.in_steps(dst_records.step)
+  if step.numerator != step.denominator { fail Unsuited.other_step }
+  if not fits_record(limits.max_stitch) { fail Unsuited.long_stitch }
+  if not fits_record(limits.max_jump) { fail Unsuited.long_jump }
+}
+
+fn fits_record(length: Length) -> Bool {
+  steps = length.in_steps(dst_records.step)
+  steps.numerator <= max_steps * steps.denominator
+}
 
 // A number that's too long for its field of the header. `unit` says what it counts.
 pub data TooLarge { number: Int, most: Int, unit: Text }

@@ -3,6 +3,7 @@ import io
 import system
 import ./converting
 import ./dst_reading
+import ./dst_writing
 import ./estimates { MovesPerMinute, Pace }
 import ./hoops { OutsideHoop }
 import ./lengths { Hoop, Length }
@@ -11,10 +12,11 @@ import ./scaling { FinishedSize, Scale }
 import ./stitch_lists { StitchList }
 import ./summaries
 
-// Converts a stitch list for a machine with another step size.
+// Converts a stitch list or a Tajima DST file for a machine with another step size.
 // Write a LENGTH as 0.1mm, 3.5in or 1/6mm.
+// An --out that ends in .dst gets a DST file.
 data Options {
-  file: cli.FileOrDash?,        // the stitch list, or else standard input
+  file: cli.FileOrDash?,        // the stitch list or DST file, or else standard input
   out: cli.File?,               // where to write the new list, or else standard output
   width: Length?,               // the finished width
   height: Length?,              // the finished height. With --width, the design fits within both
@@ -61,6 +63,9 @@ fn Options.limits(self) -> Limits {
     hoop: @hoop,
   }
 }
+
+// Returns none unless --out asks for a DST file.
+fn Options.dst_name(self) -> Text? { dst_writing.design_name((try @out).setting().exact_bytes()) }
 
 spec fn Options.describe(self, limits: Limits) -> Bool {
   limits.step == @step
@@ -110,13 +115,21 @@ fn parse_input(input: [u8]) -> StitchList {
   }
 }
 
-fn write_output(out: Path?, list: StitchList, summary: [Text]) {
+fn write_output(out: Path?, dst_name: Text?, list: StitchList, summary: [Text]) {
   claim if succeeds { io.save_or_print returned _ }
 
-  io.save_or_print(out, add => {
-    add(list.text())
-    for line in summary { add("# {line}\n") }
-  })
+  if dst_name is some(name) {
+    bytes = dst_writing.encode(list.design, name) catch e {
+      fail Failure { fault: :design, message: e.message() }
+    }
+
+    io.save_or_print(out, add => add(bytes))
+  } else {
+    io.save_or_print(out, add => {
+      add(list.text())
+      for line in summary { add("# {line}\n") }
+    })
+  }
 
   // The warnings would go unseen if they were only at the end of a file.
   if out is not none or not Terminal.is_terminal(:output) { io.print_error(summary.join("\n")) }
@@ -125,7 +138,7 @@ fn write_output(out: Path?, list: StitchList, summary: [Text]) {
 fn run(options: Options) {
   // The list that's written is the one that was read, converted at the size and for the machine
   // that the options give. So the claims on `convert` are about what the user gets.
-  claim before write_output(_, written, _) {
+  claim before write_output(_, _, written, _) {
     any parse_input(_) returned read {
       any converting.convert(design, used_scale, used_machine) returned converted {
         asked = FinishedSize { width: options.width, height: options.height }
@@ -145,6 +158,13 @@ fn run(options: Options) {
 
   claim if succeeds { write_output returned _ }
 
+  dst_name = options.dst_name()
+  if dst_name is not none {
+    dst_writing.check_limits(options.limits()) catch e {
+      fail Failure { fault: :usage, message: e.message }
+    }
+  }
+
   machine = Machine(options.limits()) catch e { fail Failure { fault: :usage, message: e.message } }
   input = read_input(options.file?.path(), options.out?.path()) catch io.Error(e) {
     fail Failure { fault: :usage, message: "{e}" }
@@ -163,7 +183,9 @@ fn run(options: Options) {
   pace = Pace { speed: options.speed, cut_time: options.cut_time, color_time: options.color_time }
   summary = summaries.summarize(original.design, conversion, machine, pace)
   list = StitchList { step: options.step, design: conversion.design }
-  write_output(options.out?.path(), list, summary) catch e { fail write_failure(e) }
+  write_output(options.out?.path(), dst_name, list, summary) catch io.Error(e) {
+    fail write_failure(e)
+  }
 }
 
 fn hoop_message(outside: OutsideHoop, limits: Limits) -> Text {

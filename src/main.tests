@@ -1,7 +1,7 @@
 // These tests run the real main on a simulated computer.
 import server/scenarios {
-  CommandResult, check_all_or_nothing, check_concurrent, read_file, run_command, start_command,
-  write_file,
+  CommandResult, check_all_or_nothing, check_concurrent, read_file, read_file_bytes, run_command,
+  start_command, write_file,
 }
 import ./helpers { dst_file }
 
@@ -358,5 +358,73 @@ test "a DST file that can't be sewn is refused" with scenarios {
   with_tool(() => {
     write_file("short.dst", dst_file(leaf_header, records))
     expect run_command("short.dst {dst_options}") == refusal(1, message)
+  })
+}
+
+test "a list is saved as DST, and read back" with scenarios {
+  options = "--step 0.1mm --max-stitch 12.1mm --hoop 100x100mm"
+  original = "color Gold, jump 40 -5, lock 0 0, lock 4 0, stitch 121 0, stitch 0 -121, "
+    + "stitch -85 85, lock -4 0, cut, color Navy blue, jump -100 60, stitch 0 0, stitch 14 41, cut"
+  header = "LA:badge           \rST:     17\rCO:  1\r+X:  165\r-X:   24\r+Y:   60\r-Y:  126\r"
+    + "AX:-   10\rAY:+   60\rMX:+    0\rMY:+    0\rPD:******\r\u{1a}"
+  records = "958583 000003 010103 050507 505013 82822b 020203 000083 000083 000083 0000c3 "
+    + "2658ab 000003 5a5623 000083 000083 000083 0000f3"
+  read_back = "color 1, jump 40 -5, stitch 0 0, stitch 4 0, stitch 121 0, stitch 0 -121, "
+    + "stitch -85 85, stitch -4 0, cut, color 2, jump -100 60, stitch 0 0, stitch 14 41, cut"
+  summary = """
+    Size: 18.90 x 18.60 mm
+    Start the needle at x -7.05 mm, y 3.30 mm from the hoop's center
+    8 stitches, 2 jumps, 2 cuts, 1 color change
+    Merged 0 tiny stitches, and added 0 moves to divide long ones
+    Sewing time: about 0:00:41 at 800 stitches a minute
+    Thread: 0.041 m
+
+    """
+  with_tool(() => {
+    expect run_command("-o badge.dst {options}", input: list_of(original))
+      == CommandResult { stderr: "{summary}  Gold       0.037 m\n  Navy blue  0.004 m\n" }
+    expect read_file_bytes("badge.dst") == dst_file(header, records)
+    expect run_command("badge.dst {options}")
+      == printed_list(read_back, "{summary}  1  0.037 m\n  2  0.004 m\n")
+  })
+}
+
+test "a machine that DST can't describe is refused, by its option" with scenarios {
+  (options, message) = each(
+    ("--step 0.1mm --max-stitch 7mm --max-jump 12.7mm", "--max-jump can be at most 12.1mm"),
+    ("--step 0.1mm --max-stitch 12.100001mm", "--max-stitch can be at most 12.1mm"),
+    ("--step 0.1mm --max-stitch 0.5in --max-jump 7mm", "--max-stitch can be at most 12.1mm"),
+    ("--step 0.099999mm --max-stitch 7mm", "--step has to be 0.1mm"),
+    ("--step 10mm --max-stitch 7mm", "--step has to be 0.1mm"),
+  )
+  with_tool(() => {
+    expect run_command(
+      "-o a.dst {options} --hoop 100x100mm",
+      input: list_of("stitch 0 0, stitch 30 0"),
+    ) == refusal(2, "{message} for a DST file")
+    expect read_file_bytes("a.dst") is none
+  })
+}
+
+test "DST's step and limits may be given in inches" with scenarios {
+  with_tool(() => {
+    expect run_command("leaf -o a.dst --step 1/254in --max-stitch 121/254in --hoop 4x4in").exit_code
+      == 0
+  })
+}
+
+test "a design that doesn't fit the header leaves the older file alone" with scenarios {
+  with_tool(() => {
+    write_file("a.dst", "an older file")
+    expect run_command("-o a.dst {dst_options}", input: leaf + "color Red\n".repeat(1000))
+      == refusal(1, "the design has 1,000 color changes, but a DST file holds 999")
+    expect read_file("a.dst") == "an older file"
+  })
+}
+
+test "whatever fails, the saved DST file is the old one or the new one" with scenarios {
+  with_tool(() => {
+    write_file("new.dst", "an older file")
+    check_all_or_nothing("leaf {machine_options} -o new.dst")
   })
 }
