@@ -181,7 +181,11 @@ fn run(options: Options) {
   }
 
   pace = Pace { speed: options.speed, cut_time: options.cut_time, color_time: options.color_time }
-  summary = summaries.summarize(original.design, conversion, machine, pace)
+  var summary = summaries.summarize(original.design, conversion, machine, pace)
+  if dst_name is not none and summaries.jump_row_warning(conversion.design.commands) is some(line) {
+    summary.push(line)
+  }
+
   list = StitchList { step: options.step, design: conversion.design }
   write_output(options.out?.path(), dst_name, list, summary) catch io.Error(e) {
     fail write_failure(e)

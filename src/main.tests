@@ -428,3 +428,28 @@ test "whatever fails, the saved DST file is the old one or the new one" with sce
     check_all_or_nothing("leaf {machine_options} -o new.dst")
   })
 }
+
+test "a jump that's divided in three gets a warning, and reads back with a cut" with scenarios {
+  original = "stitch 0 0, stitch 15 0, jump 90 0, stitch 0 0, stitch 0 15, jump -50 0, stitch 0 0, "
+    + "stitch 0 15"
+  read_back = "color 1, stitch 0 0, stitch 30 0, cut, jump 60 0, jump 60 0, jump 60 0, stitch 0 0, "
+    + "stitch 0 30, jump -50 0, jump -50 0, stitch 0 0, stitch 0 30"
+  summary = """
+    Size: 21.00 x 6.00 mm
+    Start the needle at x -10.50 mm, y -3.00 mm from the hoop's center
+    6 stitches, 5 jumps, 1 cut, 0 color changes
+    Merged 0 tiny stitches, and added 0 moves to divide long ones
+    Sewing time: about 0:00:06 at 800 stitches a minute
+    Thread: 0.019 m
+      1  0.019 m
+
+    """
+  warning = "Warning: 1 row of jumps may make the machine cut the thread\n"
+  with_tool(() => {
+    input = list_of(original, step: "0.2mm")
+    as_text = run_command("-o float.txt {dst_options}", input: input)
+    expect run_command("-o FLOAT.DST {dst_options}", input: input)
+      == CommandResult { stderr: as_text.stderr + warning }
+    expect run_command("FLOAT.DST {dst_options}") == printed_list(read_back, summary)
+  })
+}

@@ -1,7 +1,8 @@
 // What the person at the machine needs to know about a converted design.
 import unicode
 import ./converting { Conversion }
-import ./designs { Design, Point }
+import ./designs { Command, Design, Point }
+import ./dst_records { cut_jumps }
 import ./estimates { Counts, Pace }
 import ./hoops { fits_hoop }
 import ./lengths { Length }
@@ -113,6 +114,31 @@ fn collapsed_lock_count(original: Design, conversion: Conversion) -> Int {
       if starts_thread(original.commands, at) { continue }
       index = conversion.indexes[at] else panic("a lock is never merged")
       if conversion.design.commands[index].offset().length_squared() == 0 { count += 1 }
+    }
+  }
+
+  count
+}
+
+// This ends the summary of a DST file.
+pub fn jump_row_warning(commands: [Command]) -> Text? {
+  rows = jump_row_count(commands)
+  if rows == 0 { return none }
+  "Warning: {rows.with_noun("row")} of jumps may make the machine cut the thread"
+}
+
+// Counts the rows that a machine would take for a cut, between two stitches or locks of one thread.
+fn jump_row_count(commands: [Command]) -> Int {
+  var count = 0, jumps = 0, has_sewn = false
+  for command in commands {
+    match command {
+      :move(:jump, _) => jumps += 1
+      :move(:stitch | :lock, _) => {
+        if has_sewn and jumps >= cut_jumps { count += 1 }
+        has_sewn = true
+        jumps = 0
+      }
+      :cut | :color(_) => has_sewn = false
     }
   }
 

@@ -143,6 +143,23 @@ test "a lock is only left out of that warning if it's its thread's first move" {
     == "Warning: 1 locking stitch shrank to no length, and may not hold"
 }
 
+test "a row of three or more jumps only counts between two holes of one thread" {
+  row = each("jump 1 0, jump 0 0, jump 1 0", "jump 0 0, ".repeat(6) + "jump 0 0")
+  cases: List<(Text, Int)> = [
+    ("stitch 1 0, {row}, lock 1 0, stitch 1 0, {row}, stitch 0 0", 2),
+    ("lock 1 0, jump 1 0, jump 1 0, stitch 1 0, jump 1 0, stitch 1 0", 0),
+    ("{row}, stitch 1 0, stitch 1 0, {row}", 0),
+    ("stitch 1 0, {row}, {each("cut", "color Red")}, {row}, stitch 1 0, stitch 1 0", 0),
+  ]
+  for (text, rows) in cases { expect jump_row_count(design_of(text).commands) == rows }
+}
+
+test "the warning about rows of jumps says how many there are" {
+  design = design_of("lock 0 0" + ", jump 1 0, jump 1 0, jump 1 0, lock 0 0".repeat(2))
+  expect jump_row_warning(design.commands)
+    == "Warning: 2 rows of jumps may make the machine cut the thread"
+}
+
 test "a time is rounded to the second" {
   expect clock_time(3599.5s) == "1:00:00"
   expect clock_time(26h + 61s) == "26:01:01"
