@@ -1,6 +1,8 @@
 // Reads a DST file as the stitch list that it stands for.
 import ./designs { Design, Kind }
-import ./dst_records { Mistake, Record, cut_jumps, header_size, still_jump }
+import ./dst_records {
+  Mistake, Record, begins_with_records, cut_jumps, header_size, holds_records, still_jump,
+}
 import ./stitch_lists { StitchList }
 
 // A record's number is counted from 1.
@@ -21,8 +23,18 @@ pub fn parse(bytes: [u8]) -> StitchList {
 
 // Returns the records before the end.
 fn read_records(bytes: [u8]) -> List<Record> {
+  claim if succeeds { holds_records(bytes, result) }
+  claim every held: List<Record> {
+    if holds_records(bytes, held) { succeeds and result == held }
+  }
+
   var records = List<Record>()
   loop {
+    invariant begins_with_records(bytes, records)
+    invariant every held: List<Record> {
+      if holds_records(bytes, held) { records.is_prefix_of(held) }
+    }
+
     at = header_size + 3 * records.size
     if at + 3 > bytes.size { fail BadFile.no_end }
     found = Record.read([bytes[at], bytes[at + 1], bytes[at + 2]]) catch mistake {

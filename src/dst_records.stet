@@ -35,6 +35,9 @@ pub table Mistake | message: Str {
 
 // Returns none for the record that ends the design.
 pub fn Record.read(bytes: [u8; 3]) -> Record? {
+  claim (succeeds and result is none) == (bytes[2] == 0xF3)
+  claim every record: Record { (succeeds and result == record) == spells(bytes, record) }
+
   third = bytes[2]
   if third == end_bytes[2] { return none }
   if (third & fixed_bits) != fixed_bits { fail Mistake.no_fixed_bit }
@@ -43,6 +46,9 @@ pub fn Record.read(bytes: [u8; 3]) -> Record? {
 }
 
 pub fn Record.bytes(self) -> [u8; 3] {
+  claim spells(result, self)
+  claim every bits in [result[0], result[1], result[2] & 0x3C] { not has_opposite_bits(bits) }
+
   (x, y) = (x_axis.write(@dx), y_axis.write(@dy))
   [x[0] | y[0], x[1] | y[1], x[2] | y[2] | @action.flags]
 }
@@ -82,4 +88,53 @@ fn Digit.read(self, byte: u8) -> Int {
 fn Digit.write(self, steps: Steps, weight: Int) -> u8 {
   // Adding max_steps adds 1 to each digit, which makes it an ordinary one in base 3.
   [@minus, 0, @plus][(steps + max_steps) / weight % 3]
+}
+
+// The format's table of bits, written out apart from the code's.
+pub spec fn spells(bytes: [u8; 3], record: Record) -> Bool {
+  opaque
+  (a, b, c) = (bytes[0], bytes[1], bytes[2])
+  dx = pair(a, 0, 1)
+    + 9 * pair(a, 2, 3)
+    + 3 * pair(b, 0, 1)
+    + 27 * pair(b, 2, 3)
+    + 81 * pair(c, 2, 3)
+  dy = pair(a, 7, 6)
+    + 9 * pair(a, 5, 4)
+    + 3 * pair(b, 7, 6)
+    + 27 * pair(b, 5, 4)
+    + 81 * pair(c, 5, 4)
+  record.dx == dx
+    and record.dy == dy
+    and (bit(c, 7) == 1) == (record.action is :jump | :change)
+    and (bit(c, 6) == 1) == (record.action is :change)
+    and bit(c, 1) == 1
+    and bit(c, 0) == 1
+    and c != 0xF3
+}
+
+type BitIndex = Int where 0 <= it < 8
+
+spec fn bit(byte: u8, at: BitIndex) -> Int {
+  if ((byte >> at) & 1) == 1 { 1 } else { 0 }
+}
+
+spec fn pair(byte: u8, plus: BitIndex, minus: BitIndex) -> Int {
+  bit(byte, plus) - bit(byte, minus)
+}
+
+spec fn has_opposite_bits(bits: u8) -> Bool { (bits & (bits >> 1) & 0x55) != 0 }
+
+// Says that a file has just these records between its header and its end.
+pub spec fn holds_records(file: [u8], records: [Record]) -> Bool {
+  begins_with_records(file, records) and file.get(512 + 3 * records.size + 2) == 0xF3
+}
+
+pub spec fn begins_with_records(file: [u8], records: [Record]) -> Bool {
+  every index, record in records { has_record(file, index, record) }
+}
+
+pub spec fn has_record(file: [u8], index: Int, record: Record) -> Bool {
+  at = 512 + 3 * index
+  0 <= at <= file.size - 3 and spells([file[at], file[at + 1], file[at + 2]], record)
 }
