@@ -1,7 +1,10 @@
 // Reads a DST file as the stitch list that it stands for.
-import ./designs { Design, Kind }
+import ./designs { Command, Design, Kind }
 import ./dst_records {
   Mistake, Record, begins_with_records, cut_jumps, header_size, holds_records, still_jump,
+}
+import ./events {
+  Event, Place, count_in_list, has_thread, list_end, list_keeps_events, records_end, spare_jumps,
 }
 import ./stitch_lists { StitchList }
 
@@ -18,6 +21,14 @@ pub fn BadFile.message(self) -> Text {
 pub fn is_dst(bytes: [u8]) -> Bool { bytes.starts_with("LA:") }
 
 pub fn parse(bytes: [u8]) -> StitchList {
+  claim if succeeds {
+    result.step is some(step) and 10 * step.numerator == step.denominator
+  }
+
+  claim every held: List<Record> {
+    if holds_records(bytes, held) { succeeds and list_keeps_events(result.design.commands, held) }
+  }
+
   StitchList { step: dst_records.step, design: design_from(read_records(bytes)) }
 }
 
@@ -47,10 +58,16 @@ fn read_records(bytes: [u8]) -> List<Record> {
 }
 
 fn design_from(records: [Record]) -> Design {
+  claim list_keeps_events(result.commands, records)
+
   // Jumps of no length are held back until it's known whether they're a cut.
   var design = Design(), color = 1, held = 0
   design.push_in_place(:color("1"))
   for at, record in records {
+    invariant held == spare_jumps(records[..at]) and has_thread(design.commands)
+    invariant list_end(design.commands) == records_end(records[..at])
+    invariant list_keeps_events(design.commands, records[..at])
+
     if record == still_jump {
       held = (held + 1) % cut_jumps
       if held == 0 { design.push_in_place(:cut) }
@@ -91,11 +108,26 @@ fn starts_with_implied_cut(records: [Record]) -> Bool {
 }
 
 fn push_still_jumps(edit design: Design, count: Int) {
-  for _ in 0..count { push_move(edit design, :jump, still_jump) }
+  claim does_the_same(design.commands, old design.commands)
+
+  spec before = design.commands
+  for _ in 0..count {
+    invariant does_the_same(design.commands, before)
+
+    push_move(edit design, :jump, still_jump)
+  }
 }
 
 fn push_move(edit design: Design, kind: Kind, record: Record) {
   design.push(:move(kind, record.offset())) catch _ {
     panic("no file has enough records to move out of reach")
+  }
+}
+
+spec fn does_the_same(a: [Command], b: [Command]) -> Bool {
+  has_thread(a) == has_thread(b) and list_end(a) == list_end(b) and every event: Event {
+    every place: Place {
+      count_in_list(a, event, place) == count_in_list(b, event, place)
+    }
   }
 }

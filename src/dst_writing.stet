@@ -1,7 +1,14 @@
 // Writes a design as a DST file.
 import ./bounds { Bounds }
 import ./designs { Command, Design }
-import ./dst_records { Action, Record, cut_jumps, end_bytes, header_size, max_steps, still_jump }
+import ./dst_reading
+import ./dst_records {
+  Action, Record, begins_with_records, cut_jumps, end_bytes, header_size, holds_records, max_steps,
+  still_jump,
+}
+import ./events {
+  Event, Place, count_in_list, has_thread, is_kept, list_end, records_end, records_keep_events,
+}
 import ./lengths { Length }
 import ./machines { Limits }
 
@@ -38,17 +45,37 @@ pub fn TooLarge.message(self) -> Text {
 }
 
 pub fn encode(design: Design, name: Str) -> List<u8> {
+  claim if succeeds { result.starts_with("LA:") }
+  claim if succeeds {
+    any held: List<Record> {
+      holds_records(result, held) and records_keep_events(held, design.commands)
+    }
+  }
+
   records = records_for(design.commands)
   var bytes = header(design, records, name).into_bytes()
   bytes.grow_to(header_size, ' ')
-  for record in records { bytes.extend(record.bytes()) }
+  for at, record in records {
+    invariant bytes.size == header_size + 3 * at and bytes.starts_with("LA:")
+    invariant begins_with_records(bytes, records[..at])
+
+    bytes.extend(record.bytes())
+  }
+
   bytes.extend(end_bytes)
+  prove holds_records(bytes, records)
   bytes
 }
 
 fn records_for(commands: [Command]) -> List<Record> {
+  claim records_keep_events(result, commands)
+
   var records = List<Record>(), is_threaded = false
-  for command in commands {
+  for at, command in commands {
+    invariant is_threaded == has_thread(commands[..at])
+    invariant records_end(records) == list_end(commands[..at])
+    invariant records_keep_events(records, commands[..at])
+
     match command {
       :move(kind, offset) => {
         action: Action = if kind.is_sewn { :stitch } else { :jump }
@@ -68,6 +95,8 @@ fn records_for(commands: [Command]) -> List<Record> {
 }
 
 fn header(design: Design, records: [Record], name: Str) -> Text {
+  claim if succeeds { result.starts_with("LA:") and result.size <= header_size }
+
   path = Bounds.around(design.positions)
   fields: List<Text> = [
     "LA:{label(name)}",
@@ -89,8 +118,12 @@ fn header(design: Design, records: [Record], name: Str) -> Text {
 const label_width = 16
 
 fn label(name: Str) -> Text {
+  claim result.size == 16
+
   var text = ""
-  for c in name.char_list().first_items(label_width) {
+  for at, c in name.char_list().first_items(label_width) {
+    invariant text.size == at and text.is_ascii()
+
     text.push_char(if c is ' '..='~' { c } else { '_' })
   }
 
@@ -109,4 +142,21 @@ fn distance(coordinate: Int) -> Text {
 
 fn position(coordinate: Int) -> Text {
   "{if coordinate < 0 { "-" } else { "+" }}{distance(coordinate)}"
+}
+
+// A file that was written can be read. It has the same holes and color changes, in the same order,
+// and each cut is still in its place.
+pub proof fn reads_back(design: Design, name: Str) {
+  claim if encode(design, name) returns file {
+    dst_reading.is_dst(file) and not (dst_reading.parse(file) fails _)
+  }
+
+  claim if encode(design, name) returns file and dst_reading.parse(file) returns read {
+    every event: Event {
+      every place: Place {
+        written = count_in_list(design.commands, event, place)
+        is_kept(event, written, count_in_list(read.design.commands, event, place))
+      }
+    }
+  }
 }
