@@ -1,5 +1,6 @@
 // Writes a design as a DST file.
 import ./bounds { Bounds }
+import ./converting { keeps_move_limits }
 import ./designs { Command, Design }
 import ./dst_reading
 import ./dst_records {
@@ -10,7 +11,7 @@ import ./events {
   Event, Place, count_in_list, has_thread, is_kept, list_end, records_end, records_keep_events,
 }
 import ./lengths { Length }
-import ./machines { Limits }
+import ./machines { Limits, excess }
 
 // Returns a file's name without its folder or `.dst`, or none if it doesn't end in that.
 pub fn design_name(path: [u8]) -> Text? {
@@ -25,7 +26,16 @@ pub table Unsuited | message: Str {
   long_jump        | "--max-jump can be at most 12.1mm for a DST file"
 }
 
+// The step is 0.1 mm, and neither move limit is over 12.1 mm.
+pub spec fn suits_dst(limits: Limits) -> Bool {
+  10 * limits.step.numerator == limits.step.denominator
+    and 10 * limits.max_stitch.numerator <= 121 * limits.max_stitch.denominator
+    and 10 * limits.max_jump.numerator <= 121 * limits.max_jump.denominator
+}
+
 pub fn check_limits(limits: Limits) {
+  claim succeeds == suits_dst(limits)
+
   step = limits.step.in_steps(dst_records.step)
   if step.numerator != step.denominator { fail Unsuited.other_step }
   if not fits_record(limits.max_stitch) { fail Unsuited.long_stitch }
@@ -44,7 +54,23 @@ pub fn TooLarge.message(self) -> Text {
   "the design has {@number.with_commas()} {@unit}, but a DST file holds {@most.with_commas()}"
 }
 
+pub spec fn has_short_moves(commands: [Command]) -> Bool {
+  every command in commands { is_short(command) }
+}
+
+spec fn is_short(command: Command) -> Bool {
+  command.offset().dx.abs() <= max_steps and command.offset().dy.abs() <= max_steps
+}
+
+spec fn fits_header(design: Design, records: [Record]) -> Bool {
+  records.size <= 9_999_999
+    and records.count(record => record.action is :change) <= 999
+    and every point in design.positions { point.x.abs() <= 99_999 and point.y.abs() <= 99_999 }
+}
+
 pub fn encode(design: Design, name: Str) -> List<u8> {
+  proved require has_short_moves(design.commands)
+  claim succeeds == fits_header(design, records_for(design.commands))
   claim if succeeds { result.starts_with("LA:") }
   claim if succeeds {
     any held: List<Record> {
@@ -95,6 +121,7 @@ fn records_for(commands: [Command]) -> List<Record> {
 }
 
 fn header(design: Design, records: [Record], name: Str) -> Text {
+  claim succeeds == fits_header(design, records)
   claim if succeeds { result.starts_with("LA:") and result.size <= header_size }
 
   path = Bounds.around(design.positions)
@@ -147,6 +174,7 @@ fn position(coordinate: Int) -> Text {
 // A file that was written can be read. It has the same holes and color changes, in the same order,
 // and each cut is still in its place.
 pub proof fn reads_back(design: Design, name: Str) {
+  require has_short_moves(design.commands)
   claim if encode(design, name) returns file {
     dst_reading.is_dst(file) and not (dst_reading.parse(file) fails _)
   }
@@ -159,4 +187,30 @@ pub proof fn reads_back(design: Design, name: Str) {
       }
     }
   }
+}
+
+// Each move that such a machine can make fits in one record.
+pub proof fn moves_are_short(commands: [Command], limits: Limits) {
+  require suits_dst(limits), keeps_move_limits(commands, limits)
+  claim has_short_moves(commands)
+
+  prove every command in commands { is_short(command) } by {
+    if command is :move(kind, offset) {
+      longest = if kind is :jump { limits.max_jump } else { limits.max_stitch }
+      move_is_short(offset.dx, offset.dy, limits.step, longest)
+    }
+  }
+}
+
+proof fn move_is_short(dx: Int, dy: Int, step: Length, longest: Length) {
+  require 10 * step.numerator == step.denominator
+  require 10 * longest.numerator <= 121 * longest.denominator
+  require excess(dx * dx + dy * dy, step, longest) <= 0
+  claim dx.abs() <= 121 and dy.abs() <= 121
+
+  step_size = step.numerator * longest.denominator
+  longest_size = longest.numerator * step.denominator
+  prove longest_size <= 121 * step_size
+  prove longest_size * longest_size <= 121 * 121 * (step_size * step_size)
+  prove dx * dx + dy * dy <= 121 * 121
 }

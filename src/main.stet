@@ -3,7 +3,7 @@ import io
 import system
 import ./converting
 import ./dst_reading
-import ./dst_writing
+import ./dst_writing { has_short_moves }
 import ./estimates { MovesPerMinute, Pace }
 import ./hoops { OutsideHoop }
 import ./lengths { Hoop, Length }
@@ -116,7 +116,13 @@ fn parse_input(input: [u8]) -> StitchList {
 }
 
 fn write_output(out: Path?, dst_name: Text?, list: StitchList, summary: [Text]) {
+  proved require if dst_name is not none { has_short_moves(list.design.commands) }
   claim if succeeds { io.save_or_print returned _ }
+
+  // A DST file isn't touched until this design has been encoded, so a refusal writes nothing.
+  claim before io.save_or_print(_, _) {
+    dst_name is none or any dst_writing.encode(encoded, _) returned _ { encoded == list.design }
+  }
 
   if dst_name is some(name) {
     bytes = dst_writing.encode(list.design, name) catch e {
@@ -149,6 +155,10 @@ fn run(options: Options) {
           and written.design == converted.design
       }
     }
+  }
+
+  claim before write_output(_, name, _, _) {
+    name is none or dst_writing.suits_dst(options.limits())
   }
 
   // All that was read is parsed, and the command only succeeds once it has written the list.
@@ -184,6 +194,10 @@ fn run(options: Options) {
   var summary = summaries.summarize(original.design, conversion, machine, pace)
   if dst_name is not none and summaries.jump_row_warning(conversion.design.commands) is some(line) {
     summary.push(line)
+  }
+
+  prove if dst_name is not none { has_short_moves(conversion.design.commands) } by {
+    dst_writing.moves_are_short(conversion.design.commands, machine.limits)
   }
 
   list = StitchList { step: options.step, design: conversion.design }
