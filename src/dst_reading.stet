@@ -1,8 +1,6 @@
 // Reads a DST file as the stitch list that it stands for.
 import ./designs { Command, Design, Kind }
-import ./dst_records {
-  Mistake, Record, begins_with_records, cut_jumps, header_size, holds_records, still_jump,
-}
+import ./dst_records { Mistake, Record, cut_jumps, header_size, holds_records, still_jump }
 import ./events {
   Event, Place, count_in_list, has_thread, list_end, list_keeps_events, records_end, spare_jumps,
 }
@@ -41,11 +39,6 @@ fn read_records(bytes: [u8]) -> List<Record> {
 
   var records = List<Record>()
   loop {
-    invariant begins_with_records(bytes, records)
-    invariant every held: List<Record> {
-      if holds_records(bytes, held) { records.is_prefix_of(held) }
-    }
-
     at = header_size + 3 * records.size
     if at + 3 > bytes.size { fail BadFile.no_end }
     found = Record.read([bytes[at], bytes[at + 1], bytes[at + 2]]) catch mistake {

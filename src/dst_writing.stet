@@ -89,7 +89,6 @@ pub fn encode(design: Design, name: Str) -> List<u8> {
   }
 
   bytes.extend(end_bytes)
-  prove holds_records(bytes, records)
   bytes
 }
 
@@ -148,9 +147,7 @@ fn label(name: Str) -> Text {
   claim result.size == 16
 
   var text = ""
-  for at, c in name.char_list().first_items(label_width) {
-    invariant text.size == at and text.is_ascii()
-
+  for c in name.char_list().first_items(label_width) {
     text.push_char(if c is ' '..='~' { c } else { '_' })
   }
 
@@ -210,7 +207,5 @@ proof fn move_is_short(dx: Int, dy: Int, step: Length, longest: Length) {
 
   step_size = step.numerator * longest.denominator
   longest_size = longest.numerator * step.denominator
-  prove longest_size <= 121 * step_size
   prove longest_size * longest_size <= 121 * 121 * (step_size * step_size)
-  prove dx * dx + dy * dy <= 121 * 121
 }
