@@ -53,6 +53,6 @@ A *thread* is the stitches and locks between one cut or color change and the nex
 - A DST file needs a step of 0.1 mm, and move limits of at most 12.1 mm. That's checked before anything is read, and the first of `--step`, `--max-stitch` and `--max-jump` that's wrong is named.
 - A stitch, lock or jump is one record, which never sets opposite bits. A lock becomes a stitch, a cut three jumps of no length, and a `color` a change of no length. The list's first `color` writes nothing if it comes before anything is sewn.
 - A cut's *place* is its position, and the stitches and color changes that come before it. So `jump 0 0` and then `cut` may read back as `cut` and then `jump 0 0`.
-- The header's label is the first 16 characters of the file's name, without its folder or `.dst`. A character outside printable ASCII becomes `_`, as does a byte that isn't UTF-8. Its extents are those of the whole path, with the start and the jumps.
+- The header's label is the first 16 characters of the file's name, without its folder or `.dst`. A character outside printable ASCII becomes `_`, as does one that isn't valid UTF-8. Its extents are those of the whole path, with the start and the jumps.
 - A design is refused if a number doesn't fit the header: over 9,999,999 records, 999 color changes or 99,999 steps from the start.
 - The summary is the text list's, and goes only to standard error. It ends with a warning if there are rows of three or more jumps between two stitches or locks of one thread.

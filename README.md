@@ -1,6 +1,6 @@
 # Stitch Grid Converter
 
-`stitchgrid` converts an embroidery stitch list for a machine with another step size. It rounds positions and not moves, so an outline never drifts off its fill. It divides long moves, merges tiny stitches, and writes the new list with thread lengths by color and a sewing time.
+`stitchgrid` converts an embroidery stitch list for a machine with another step size. It rounds positions and not moves, so an outline never drifts off its fill. It divides long moves, merges tiny stitches, and writes the new list with thread lengths by color and a sewing time. It also reads and writes Tajima DST files.
 
 ## Running it
 
@@ -25,7 +25,7 @@ This prints a summary, which is also at the end of the new list, as comments:
 - Thread lengths are for top thread lying on the fabric. Allow more for the fabric's thickness, tails and the bobbin.
 - The new list has no cap on its size, and is built in memory. A move takes about 80 bytes, and so does each of the original's. A mistyped step and move limit, such as 0.000001mm and 0.000002mm, can use up all of your memory.
 
-It exits with 1 if the list is wrong or doesn't fit the hoop, with 2 for a wrong option or a file that it can't read, and with 3 if it can't write the new list.
+It exits with 1 if the list is wrong or doesn't fit the hoop or a DST file, with 2 for a wrong option or a file that it can't read, and with 3 if it can't write the new list.
 
 ## The stitch list
 
@@ -47,6 +47,23 @@ A *thread* is the stitches and locks between one cut or color change and the nex
 - In a thread with no `lock`, the first five and last five stitches are taken for its ties, and are never merged. **A longer tie, or one in the middle of a thread, has to be marked with `lock`, or it can be merged.**
 - A thread with any `lock` is taken to have all of its ties marked. So if you mark its tie-in, mark its tie-off too.
 - A thread's first stitch or lock is travel, and the needle only goes in at its end. Only that end counts toward the size, and the move uses no thread. If it's over the longest stitch, jumps lead up to its last piece.
+
+## DST files
+
+Any input that begins `LA:` is read as DST, and an `--out` that ends in `.dst` is written as DST:
+
+    out/stitchgrid examples/badge.txt -o badge.dst --step 0.1mm --max-stitch 7mm --max-jump 12.1mm --hoop 4x4in
+
+To write one, the step has to be 0.1 mm, and both move limits at most 12.1 mm. A file holds up to 9,999,999 records and 999 color changes, and reaches 99,999 steps each way from its start.
+
+### What DST loses
+
+Keep your text list, since a DST file doesn't have:
+
+- **Color names.** It only says when to change. The colors read back as 1, 2, 3 and so on, so one that's used twice gets two thread lengths.
+- **Which stitches are locks.** They're all sewn, but read back as plain stitches. If you convert that file, a tie can be merged unless it's in its thread's first five or last five stitches.
+- **The difference between a cut and a row of jumps.** A cut is written as three jumps of no length, and a machine may cut at any three jumps in a row. The summary warns of such rows inside a thread. Dividing a long jump can make one, so give your machine's real `--max-jump`. Such a row reads back with a cut if it directly follows a stitch, and three `jump 0 0` read back as a cut anywhere.
+- **The summary,** which only goes to standard error. Note where it says to start the needle.
 
 ## What's proved
 
@@ -71,21 +88,33 @@ These hold for any design, size and machine.
 - The needle's whole path is no wider and no taller than the hoop, and from the start that's worked out for the summary, it stays inside.
 - A design is refused for the hoop only if its rounded positions don't fit, with its start and its jumps. One whose true size fits, when rounded up to whole steps, is always accepted.
 
+**DST files** (src/dst_records.stet, src/dst_reading.stet, src/dst_writing.stet)
+- Records are written and read by the format's table of bits, and none that's written sets opposite bits.
+- The bytes that are made for a list put the needle in exactly where the list would, in the same order, and nowhere else.
+- The reader accepts those bytes. What it gives, before that's converted, has the same holes and color changes and no others, and every cut. Each is at its position, after the same holes and color changes. It may have more cuts.
+- Any other file with valid records and an end is accepted too, and is read with just its own holes and color changes, and a cut for each three successive jumps of no length.
+- A machine is refused for DST only if its step isn't 0.1 mm or a move limit is over 12.1 mm, and otherwise each move fits one record. A design is refused for DST only if a number doesn't fit the header.
+
 **The command** (src/main.stet)
 - The list that it goes to write is the one that it parsed, converted at the size and for the machine that the options give.
 - It parses all that it read, and a conversion only succeeds if the call that saves or prints the list did.
-- A machine is refused only if a move limit is under one diagonal step, or its shortest stitch is over its longest.
+- It only goes to save a DST file for a machine that suits DST, and after the whole design has been encoded.
+- Apart from DST's limits, a machine is refused only if a move limit is under one diagonal step, or its shortest stitch is over its longest.
 
 ### Where the proofs stop
 
-- They begin once the list and the options have been read, and end before anything is turned into text. So the start is proved as a number, and the line that prints it is only tested.
+- They begin once the list and the options have been read, and end before anything is turned into text. So the start is proved as a number, and the line that prints it is only tested. For a DST file, they do cover the bytes of its records.
 - They're about runs that finish. Overflow, indexes and some preconditions are checked at run time, and would stop the program. Time and memory aren't proved.
 
 ## What's only tested
 
 - Reading and writing the list's text, and reading lengths and options.
+- Which `--out` names get DST, what the header's fields hold, and that the bytes which were made are the ones saved.
+- A DST file's jumps, the numbers of its colors, and which other rows of jumps are read with a cut.
 - The summary's text, and its size, counts, thread, time and warnings.
 - The messages and exit codes.
 - That `--out` is saved whole or not at all, and doesn't replace an original that's given by name or by `< FILE`. It can't tell where a pipe comes from, or stop your shell's `>` or `>>` from writing to the original.
 
 test/long_design.py also puts a million stitches through the built program. It checks the printed position of every stitch, lock, jump, cut and color change against exact fractions and a plain model of merging, along with the move limits and the summary's figures. That conversion takes under a second, and about 200 MB.
+
+test/long_dst.py checks the writing of 200,000 random commands and the reading of as many records against a plain model of the format, and tries the most records that a file holds. No DST file has been tried on a machine, or in other software.
