@@ -1,7 +1,7 @@
 # Notes
 
 ## Open questions
-- **Should a `jump 0 0` be left out of a DST file?** It's written, as every jump is. But three in a row are a cut there, and shrinking a design can make them. Between two stitches of a thread, they get the warning about rows of jumps.
+- **Should `--center` shorten travel that would leave the hoop?** The commands after its jump stay the same, so the needle still goes to the original's start and along every jump. If that's outside the hoop, the design is refused, by rule 5, even if all that's sewn would fit. Going straight to the first stitch would save a design whose start is far away, but would change those commands.
 
 ## Rules that always hold
 A *thread* is the stitches and locks between one cut or color change and the next, or the list's start or end. A jump doesn't end a thread, but it does end a *run*.
@@ -10,23 +10,25 @@ A *thread* is the stitches and locks between one cut or color change and the nex
 2. No stitch or jump is longer than my machine's limit.
 3. My locking stitches, thread cuts and color changes are all there, in their order.
 4. Merging doesn't eat my design: a stitch only goes if the one that's kept just before it or just after it is closer to it than the shortest stitch.
-5. I never get a list that doesn't fit my hoop.
+5. I never get a list that doesn't fit my hoop. With `--center`, it has to fit from the hoop's center.
 6. A jump is never sewn, and a stitch never becomes a jump, apart from the travel to a thread's first stitch.
 7. If I haven't marked a thread's locks, its first five and last five stitches are all in the new list.
 8. The needle never goes into the fabric before a thread's first stitch, and that stitch is still sewn, within half a step of its true position.
 9. A DST file puts the needle in exactly where the text list would, in the same order, and nowhere else.
 10. When I read back a DST file that I wrote, every cut and color change is still there, in its place.
+11. In a list made with `--center`, the middle of what's sewn is within half a machine step of the hoop's center, on each axis.
+12. `--center` moves my design as a whole, and adds or removes no stitch.
 
 ## Other rules
 - A move's limit is on its length, and not on each axis.
 - The finished size spans the end of each thread's first stitch or lock, and both ends of every other. The hoop has to hold the whole path, with the start and the jumps. Both are measured before merging, and the summary's size after it.
 - A design that doesn't fit is refused, and never shrunk or turned. So is one whose size rounds up past the hoop.
-- No move is added to center a design. The start in the summary centers the needle's path, to a hundredth of a millimeter. If that rounding would put the path outside the hoop, the start is given exactly, as in `37.973` or `-299/6`.
+- Without `--center`, no move is added to center a design. The start in the summary centers the needle's path, to a hundredth of a millimeter. If that rounding would put the path outside the hoop, the start is given exactly, as in `37.973` or `-299/6`.
 - A position that's halfway between two steps goes to the higher one.
 - A stitch is tiny if it's under the shortest stitch on the new grid, measured from the last one that's kept.
 - The first and last stitches of a run, and the stitch that a lock starts from, are never merged. Nor are the first five and last five of a thread with no lock, counted in the original list. A thread with any lock is taken to have its ties marked.
 - If a stitch that has to stay would be left tiny, one before it that may be merged goes instead. If there's none, it's kept, and the summary warns of it.
-- Every jump is kept, even `jump 0 0`.
+- Every jump is kept, even `jump 0 0`, in a DST file too.
 - The longest stitch wins over the shortest, so dividing can leave short pieces if the two are close. The summary warns of them.
 - The warning of short stitches measures each plain stitch from its thread's last hole, even across jumps. The first one in the list, or after a cut or a color change, has no last hole.
 - An added stitch is within half a step, on each axis, of the line between its move's rounded ends.
@@ -40,6 +42,13 @@ A *thread* is the stitches and locks between one cut or color change and the nex
 - Lines end with LF or CR LF. A list with any other break inside a line, such as a lone CR, a form feed or a Unicode line separator, is refused, since the commands after it could be taken for a comment or a color's name.
 - A new list may have any number of moves.
 - To keep the arithmetic exact, a length has at most six decimals, and a position is at most 10^18 steps from the start. A move limit has to allow one diagonal step.
+
+### With `--center`
+- The needle starts at the hoop's center, and the list begins with a jump that puts the middle of what's sewn there. The middle is halfway across the summary's size, so it's measured after merging.
+- The jump is a whole number of steps, and a half goes to the higher one. It comes before any `color`, is left out if it has no length, and is divided as any jump is. It's never joined to a jump that follows.
+- It counts among the jumps and in the sewing time. All but one of its pieces count as added moves.
+- A design is also refused if any position of the centered list is more than half the hoop from its center. So is one that exactly fills the hoop with an odd number of steps, since it would be half a step outside.
+- That refusal names the smallest hoop that would do. A design that doesn't fit even without `--center` gets the usual one.
 
 ### Reading DST
 - Any input that begins `LA:` is DST, whatever its name. The rest of its 512-byte header is ignored, and so is all that follows its end, which is any record whose third byte is `F3`.
