@@ -53,6 +53,11 @@ pub fn Design.push(edit self, take command: Command) {
   @positions.push(Point { x, y })
 }
 
+// Adds the other design's commands, which then start from this one's end.
+pub fn Design.extend(edit self, other: Design) {
+  for command in other.commands { @push(command) }
+}
+
 pub fn Design.move_to(edit self, kind: Kind, target: Point) {
   @commands.push(:move(kind, @end().offset_to(target)))
   @positions.push(target)
