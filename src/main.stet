@@ -1,7 +1,9 @@
 import cli
 import io
 import system
+import ./centering
 import ./converting
+import ./designs { Design }
 import ./dst_reading
 import ./dst_writing { has_short_moves }
 import ./estimates { MovesPerMinute, Pace }
@@ -25,6 +27,7 @@ data Options {
   max_jump: Length?,            // its longest jump, or else --max-stitch
   min_stitch: Length?,          // its shortest stitch, or else one step
   hoop: Hoop,                   // its sewing area, such as 130x180mm or 5x7in
+  center: Bool,                 // start at the hoop's center, and sew the design around it
   speed: MovesPerMinute = 800,  // its stitches a minute
   cut_time: Duration = 5s,      // how long a thread cut takes
   color_time: Duration = 30s,   // how long a color change takes
@@ -190,17 +193,27 @@ fn run(options: Options) {
     fail Failure { fault: :design, message: hoop_message(e, machine.limits) }
   }
 
+  var centered: Design? = none
+  if options.center {
+    centered = centering.center(conversion.design, machine) catch e {
+      fail Failure {
+        fault: :design,
+        message: "with --center, {room_message(e.width, e.height, machine.limits)}",
+      }
+    }
+  }
+
   pace = Pace { speed: options.speed, cut_time: options.cut_time, color_time: options.color_time }
-  var summary = summaries.summarize(original.design, conversion, machine, pace)
-  if dst_name is not none and summaries.jump_row_warning(conversion.design.commands) is some(line) {
+  var summary = summaries.summarize(original.design, conversion, centered, machine, pace)
+  list = StitchList { step: options.step, design: centered else conversion.design }
+  if dst_name is not none and summaries.jump_row_warning(list.design.commands) is some(line) {
     summary.push(line)
   }
 
-  prove if dst_name is not none { has_short_moves(conversion.design.commands) } by {
-    dst_writing.moves_are_short(conversion.design.commands, machine.limits)
+  prove if dst_name is not none { has_short_moves(list.design.commands) } by {
+    dst_writing.moves_are_short(list.design.commands, machine.limits)
   }
 
-  list = StitchList { step: options.step, design: conversion.design }
   write_output(options.out?.path(), dst_name, list, summary) catch io.Error(e) {
     fail write_failure(e)
   }
@@ -208,10 +221,13 @@ fn run(options: Options) {
 
 fn hoop_message(outside: OutsideHoop, limits: Limits) -> Text {
   travel = outside.travel else return "the design is far too large for the hoop"
+  room_message(travel.width(), travel.height(), limits)
+}
 
+fn room_message(steps_across: Int, steps_down: Int, limits: Limits) -> Text {
   // The design is rounded up and the hoop down, so that a near miss doesn't look like a fit.
-  width = limits.step.format_mm(travel.width(), :ceiling)
-  height = limits.step.format_mm(travel.height(), :ceiling)
+  width = limits.step.format_mm(steps_across, :ceiling)
+  height = limits.step.format_mm(steps_down, :ceiling)
   hoop = "{limits.hoop.width.format_mm(1, :floor)} x {limits.hoop.height.format_mm(1, :floor)} mm"
   "the design needs {width} x {height} mm with its start and its jumps, but the hoop is {hoop}"
 }

@@ -11,9 +11,11 @@ import ./scaling
 import ./starts { Start }
 import ./threads { starts_thread }
 
+// With --center, `centered` is the converted design with its jump from the hoop's center.
 pub fn summarize(
   original: Design,
   conversion: Conversion,
+  centered: Design?,
   machine: Machine,
   pace: Pace,
 ) -> List<Text> {
@@ -23,12 +25,13 @@ pub fn summarize(
 
   design = conversion.design
   step = machine.limits.step
-  counts = Counts.of(design)
+  start = Start.centering(design.positions, machine.limits)
+  counts = Counts.of(centered else design)
   lines: List<Text> = [
     size_line(design, step),
-    start_line(Start.centering(design.positions, machine.limits)),
+    if centered is none { start_line(start) } else { "Start the needle at the hoop's center" },
     counts_line(counts),
-    changes_line(conversion),
+    changes_line(conversion, centered),
     "Sewing time: about {clock_time(counts.sewing_time(pace))} at {pace.speed} stitches a minute",
   ]
   lines + thread_lines(design, step) + warnings(original, conversion, machine)
@@ -48,11 +51,16 @@ fn counts_line(counts: Counts) -> Text {
   "{moves}, {counts.cuts.with_noun("cut")}, {counts.color_changes.with_noun("color change")}"
 }
 
-fn changes_line(conversion: Conversion) -> Text {
+fn changes_line(conversion: Conversion, centered: Design?) -> Text {
   kept = conversion.indexes.count(index => index is not none)
   merged = (conversion.indexes.size - kept).with_noun("tiny stitch", "tiny stitches")
-  added = (conversion.design.commands.size - kept).with_noun("move")
-  "Merged {merged}, and added {added} to divide long ones"
+  var added = conversion.design.commands.size - kept
+  if centered is some(design) {
+    jump_pieces = design.commands.size - conversion.design.commands.size
+    if jump_pieces > 1 { added += jump_pieces - 1 }
+  }
+
+  "Merged {merged}, and added {added.with_noun("move")} to divide long ones"
 }
 
 fn clock_time(time: Duration) -> Text {

@@ -8,7 +8,7 @@ fn summary(text: Str) -> List<Text> {
   machine = Machine(usual_limits())
   conversion =
     converting.convert(original, scaling.Scale { numerator: 1, denominator: 10 }, machine)
-  summarize(original, conversion, machine, Pace { speed: 60, cut_time: 5s, color_time: 1m })
+  summarize(original, conversion, none, machine, Pace { speed: 60, cut_time: 5s, color_time: 1m })
 }
 
 test "a summary has the size, the counts, the time and the thread" {
@@ -35,7 +35,7 @@ fn start_for(design: Design, step: Length, hoop: Hoop) -> Text {
   longest = length("1000mm")
   machine = Machine(Limits { step, max_stitch: longest, max_jump: longest, min_stitch: step, hoop })
   conversion = converting.convert(design, scaling.Scale { numerator: 1, denominator: 1 }, machine)
-  summarize(design, conversion, machine, Pace { speed: 60, cut_time: 5s, color_time: 1m })[1]
+  summarize(design, conversion, none, machine, Pace { speed: 60, cut_time: 5s, color_time: 1m })[1]
 }
 
 test "the start isn't rounded if that would put the needle outside the hoop" {

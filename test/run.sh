@@ -39,3 +39,4 @@ done
 
 "$PROGRAM" --help > help
 grep -q -- --hoop help
+grep -q -- --center help
