@@ -73,11 +73,15 @@ def unmarked_ties(commands):
     return {at for thread in unmarked for at in thread[:5] + thread[-5:]}
 
 
-def sewn_size(commands):
+def sewn_ranges(commands):
     later = [commands[at] for thread in threads(commands) for at in thread[1:]]
     xs = [c.x for c in commands if c.kind in SEWN] + [c.x - c.dx for c in later]
     ys = [c.y for c in commands if c.kind in SEWN] + [c.y - c.dy for c in later]
-    return max(xs) - min(xs), max(ys) - min(ys)
+    return (min(xs), max(xs)), (min(ys), max(ys))
+
+
+def sewn_size(commands):
+    return [high - low for low, high in sewn_ranges(commands)]
 
 
 def landmarks(commands):
@@ -186,9 +190,24 @@ def check_summary(summary, converted, merged, added):
         assert abs(numbers(f" *{label} +N m")[0] - length) < 0.00051, label
 
 
+def check_centered(text, converted):
+    """Checks that --center only puts jumps before the list, and that they center it inside the hoop."""
+    centered = list(trace(text.splitlines()))
+    pieces = len(centered) - len(converted)
+    assert pieces > 1 and all(a[:3] == b[:3] for a, b in zip(centered[pieces:], converted))
+    check_positions([("jump", centered[pieces - 1].x, centered[pieces - 1].y)], centered[:pieces])
+    check_limits(centered)
+    assert all(low + high in (0, 1) for low, high in sewn_ranges(centered))
+    assert max(max(abs(c.x), abs(c.y)) for c in centered) * STEP <= HOOP / 2
+
+
+def run(lines, *more):
+    command = [os.environ["PROGRAM"], *OPTIONS.split(), *more]
+    return subprocess.run(command, input="\n".join(lines), stdout=subprocess.PIPE, text=True, check=True)
+
+
 lines = list(wandering_design())
-command = [os.environ["PROGRAM"], *OPTIONS.split()]
-output = subprocess.run(command, input="\n".join(lines), stdout=subprocess.PIPE, text=True, check=True)
+output = run(lines)
 original, converted = list(trace(lines)), list(trace(output.stdout.splitlines()))
 
 assert output.stdout.startswith("step 1/6mm\n")
@@ -197,3 +216,4 @@ stops = kept_stops(original, WIDTH / STEP / sewn_size(original)[0])
 check_positions(stops, converted)
 check_limits(converted)
 check_summary(output.stdout, converted, len(original) - len(stops), len(converted) - len(stops))
+check_centered(run(lines, "--center").stdout, converted)
