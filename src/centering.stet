@@ -1,21 +1,37 @@
 // Moves a converted design, so that it's sewn in the middle of the hoop from a start at its center.
-import ./bounds { Bounds }
-import ./designs { Coordinate, Design, Point, origin }
-import ./dividing { divide }
-import ./machines { Machine }
-import ./scaling { nearest, sewn_bounds }
+import ./bounds { Bounds, is_tight }
+import ./converting { keeps_move_limits }
+import ./designs { Coordinate, Design, Point, is_shifted, origin }
+import ./dividing { divide, is_between, is_division }
+import ./machines { Limits, Machine }
+import ./scaling { ends_of, nearest, sewn_bounds, stitch_ends }
+import ./threads { leading_jumps_keep_threads }
 
 // The size, in machine steps, of the smallest hoop that would hold the centered design.
 pub data HoopNeeded { width: Int, height: Int }
 
 // Returns the design with a jump before it, which puts the middle of what's sewn at the start.
 pub fn center(design: Design, machine: Machine) -> Design {
+  proved require keeps_move_limits(design.commands, machine.limits)
+  claim if succeeds { is_centered(result) }
+  claim if succeeds { is_moved_whole(result, design) }
+  claim if succeeds {
+    is_one_jump(result.positions[..=added_count(result, design)], machine)
+  }
+
+  claim if succeeds { keeps_move_limits(result.commands, machine.limits) }
+  claim if succeeds { stays_in_hoop(result.positions, origin, machine.limits) }
+  claim succeeds == fits_when_centered(design, machine.limits)
+
   sewn = sewn_bounds(design) else panic("a design with no stitches can't be scaled")
   start = Point { x: shift(sewn.low.x, sewn.high.x), y: shift(sewn.low.y, sewn.high.y) }
   check_room(design.positions, start, machine)
 
   var centered = jump_to(start, machine)
   centered.extend(design) catch _ { panic("a path that's inside a hoop is within reach") }
+  prove is_moved_whole(centered, design)
+  proof stitch_ends_move(centered, design, centered.commands.size)
+  proof middle_moves(stitch_ends(centered), stitch_ends(design), sewn, start)
   centered
 }
 
@@ -24,6 +40,8 @@ fn shift(low: Coordinate, high: Coordinate) -> Coordinate { Int(nearest(-(low + 
 
 // Centering what's sewn can push the design's own start, or one of its jumps, out of the hoop.
 fn check_room(path: [Point], start: Point, machine: Machine) {
+  claim succeeds == stays_in_hoop(path, start, machine.limits)
+
   travel = Bounds.around(path)
   width = 2 * max(start.x + travel.high.x, -(start.x + travel.low.x))
   height = 2 * max(start.y + travel.high.y, -(start.y + travel.low.y))
@@ -31,8 +49,101 @@ fn check_room(path: [Point], start: Point, machine: Machine) {
 }
 
 fn jump_to(target: Point, machine: Machine) -> Design {
+  claim result.end() == target and is_one_jump(result.positions, machine)
+  claim every command in result.commands { command is :move(:jump, _) }
+  claim every stop in result.positions { is_between(stop, origin, target) }
+  claim keeps_move_limits(result.commands, machine.limits)
+
   var design = Design()
   if target == origin { return design }
-  for stop in divide(origin, target, machine.reach(:jump))[1..] { design.move_to(:jump, stop) }
+  stops = divide(origin, target, machine.reach(:jump))
+  for at in 1..stops.size {
+    invariant design.positions == stops[..at]
+    invariant every command in design.commands { command is :move(:jump, _) }
+    invariant keeps_move_limits(design.commands, machine.limits)
+
+    design.move_to(:jump, stops[at])
+  }
+
   design
+}
+
+// On each axis, the middle of what's sewn is at the start, or half a step above it.
+spec fn is_centered(design: Design) -> Bool {
+  any sewn: Bounds {
+    is_tight(sewn, stitch_ends(design)) and centers(origin, sewn)
+  }
+}
+
+// Says that this start puts the rectangle's middle at 0 or 1/2, with the halves multiplied out.
+spec fn centers(start: Point, sewn: Bounds) -> Bool {
+  0 <= 2 * start.x + sewn.low.x + sewn.high.x <= 1
+    and 0 <= 2 * start.y + sewn.low.y + sewn.high.y <= 1
+}
+
+spec fn added_count(moved: Design, design: Design) -> Int {
+  moved.commands.size - design.commands.size
+}
+
+// Only jumps come before the design's own commands, and they shift all of its positions alike.
+spec fn is_moved_whole(moved: Design, design: Design) -> Bool {
+  added = added_count(moved, design)
+  added >= 0
+    and (every at in 0..added { moved.commands[at] is :move(:jump, _) })
+    and moved.commands[added..] == design.commands
+    and is_shifted(moved.positions[added..], design.positions, moved.positions[added])
+}
+
+// The stops divide one jump, which is left out if it has no length.
+spec fn is_one_jump(stops: [Point], machine: Machine) -> Bool {
+  if stops.first() == stops.last() {
+    stops.size == 1
+  } else {
+    is_division(stops, machine.reach(:jump))
+  }
+}
+
+// `start` is measured from the hoop's center, and the path from `start`.
+spec fn stays_in_hoop(path: [Point], start: Point, limits: Limits) -> Bool {
+  every point in path {
+    limits.hoop_spans(2 * (start.x + point.x).abs(), 2 * (start.y + point.y).abs())
+  }
+}
+
+spec fn fits_when_centered(design: Design, limits: Limits) -> Bool {
+  any sewn: Bounds {
+    is_tight(sewn, stitch_ends(design)) and any start: Point {
+      centers(start, sewn) and stays_in_hoop(design.positions, start, limits)
+    }
+  }
+}
+
+// The new jumps sew nothing, so what the first `done` commands sew is only shifted.
+proof fn stitch_ends_move(moved: Design, design: Design, done: Int) {
+  require is_moved_whole(moved, design), 0 <= done <= moved.commands.size
+  claim is_shifted(
+    range_list(0, done).flat_map(at => ends_of(moved, at)),
+    range_list(0, max(done - added_count(moved, design), 0)).flat_map(at => ends_of(design, at)),
+    moved.positions[added_count(moved, design)],
+  )
+
+  added = added_count(moved, design)
+  if done > 0 { stitch_ends_move(moved, design, done - 1) }
+  if done > added {
+    leading_jumps_keep_threads(moved.commands, added, done - 1)
+    prove is_shifted(
+      ends_of(moved, done - 1),
+      ends_of(design, done - 1 - added),
+      moved.positions[added],
+    )
+  }
+}
+
+proof fn middle_moves(moved: [Point], points: [Point], bounds: Bounds, start: Point) {
+  require is_shifted(moved, points, start), is_tight(bounds, points), centers(start, bounds)
+  claim any sewn: Bounds { is_tight(sewn, moved) and centers(origin, sewn) }
+
+  low = Point { x: start.x + bounds.low.x, y: start.y + bounds.low.y }
+  high = Point { x: start.x + bounds.high.x, y: start.y + bounds.high.y }
+  prove is_tight(Bounds { low, high }, moved) and centers(origin, Bounds { low, high })
 }

@@ -16,6 +16,13 @@ pub fn Point.offset_to(self, other: Point) -> Offset {
   Offset { dx: other.x - @x, dy: other.y - @y }
 }
 
+// Says that `moved` has the same points, measured from `start`.
+pub spec fn is_shifted(moved: [Point], points: [Point], start: Point) -> Bool {
+  moved.size == points.size and every at, point in points {
+    moved[at].x == start.x + point.x and moved[at].y == start.y + point.y
+  }
+}
+
 pub fn Offset.length_squared(self) -> i128 { i128(@dx) * @dx + i128(@dy) * @dy }
 
 pub table Kind | is_sewn: Bool {
@@ -55,7 +62,19 @@ pub fn Design.push(edit self, take command: Command) {
 
 // Adds the other design's commands, which then start from this one's end.
 pub fn Design.extend(edit self, other: Design) {
-  for command in other.commands { @push(command) }
+  claim if succeeds { @commands == old @commands + other.commands }
+  claim (old @positions).is_prefix_of(@positions)
+  claim if succeeds {
+    is_shifted(@positions[old @commands.size..], other.positions, old @end())
+  }
+
+  for at, command in other.commands {
+    invariant @commands == old @commands + other.commands[..at]
+    invariant (old @positions).is_prefix_of(@positions)
+    invariant is_shifted(@positions[old @commands.size..], other.positions[..=at], old @end())
+
+    @push(command)
+  }
 }
 
 pub fn Design.move_to(edit self, kind: Kind, target: Point) {

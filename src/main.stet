@@ -146,7 +146,8 @@ fn write_output(out: Path?, dst_name: Text?, list: StitchList, summary: [Text]) 
 
 fn run(options: Options) {
   // The list that's written is the one that was read, converted at the size and for the machine
-  // that the options give. So the claims on `convert` are about what the user gets.
+  // that the options give, and centered if they ask. So the claims on `convert` and `center` are
+  // about what the user gets.
   claim before write_output(_, _, written, _) {
     any parse_input(_) returned read {
       any converting.convert(design, used_scale, used_machine) returned converted {
@@ -155,7 +156,15 @@ fn run(options: Options) {
           and used_scale.gives_size(read, asked, options.step)
           and options.describe(used_machine.limits)
           and written.step == options.step
-          and written.design == converted.design
+          and if options.center {
+            any centering.center(moved, same_machine) returned with_jump {
+              moved == converted.design
+                and same_machine == used_machine
+                and written.design == with_jump
+            }
+          } else {
+            written.design == converted.design
+          }
       }
     }
   }

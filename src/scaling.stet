@@ -83,7 +83,7 @@ pub spec fn stitch_ends(design: Design) -> [Point] {
   range_list(0, design.commands.size).flat_map(at => ends_of(design, at))
 }
 
-spec fn ends_of(design: Design, at: Int) -> [Point] {
+pub spec fn ends_of(design: Design, at: Int) -> [Point] {
   if is_first_stitch(design.commands, at) {
     [design.positions[at + 1]]
   } else if design.commands.get(at) is some(:move(:stitch | :lock, _)) {
