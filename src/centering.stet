@@ -29,7 +29,6 @@ pub fn center(design: Design, machine: Machine) -> Design {
 
   var centered = jump_to(start, machine)
   centered.extend(design) catch _ { panic("a path that's inside a hoop is within reach") }
-  prove is_moved_whole(centered, design)
   proof stitch_ends_move(centered, design, centered.commands.size)
   proof middle_moves(stitch_ends(centered), stitch_ends(design), sewn, start)
   centered

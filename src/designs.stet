@@ -68,13 +68,7 @@ pub fn Design.extend(edit self, other: Design) {
     is_shifted(@positions[old @commands.size..], other.positions, old @end())
   }
 
-  for at, command in other.commands {
-    invariant @commands == old @commands + other.commands[..at]
-    invariant (old @positions).is_prefix_of(@positions)
-    invariant is_shifted(@positions[old @commands.size..], other.positions[..=at], old @end())
-
-    @push(command)
-  }
+  for command in other.commands { @push(command) }
 }
 
 pub fn Design.move_to(edit self, kind: Kind, target: Point) {

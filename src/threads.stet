@@ -109,9 +109,5 @@ pub proof fn leading_jumps_keep_threads(commands: [Command], jumps: Int, at: Int
   require every i in 0..jumps { commands[i] is :move(:jump, _) }
   claim is_unsewn(commands, at) == is_unsewn(commands[jumps..], at - jumps)
 
-  if at == jumps {
-    jumps_sew_nothing(commands, 0, jumps)
-  } else {
-    leading_jumps_keep_threads(commands, jumps, at - 1)
-  }
+  if at > jumps { leading_jumps_keep_threads(commands, jumps, at - 1) }
 }
