@@ -21,11 +21,18 @@ This prints a summary, which is also at the end of the new list, as comments:
 
 - Write a length as `0.1mm`, `3.5in` or `1/6mm`. `--step`, `--max-stitch` and `--hoop` are required.
 - `--width` or `--height` sets the finished size, and the design keeps its proportions. With both, it fits within them. With neither, it keeps the size that its `step` line gives it.
+- `--center` lets you start with the needle at the hoop's center, as described below.
 - `--speed`, `--cut-time` and `--color-time` adjust the sewing time. `--help` has the defaults.
 - Thread lengths are for top thread lying on the fabric. Allow more for the fabric's thickness, tails and the bobbin.
-- The new list has no cap on its size, and is built in memory. A move takes about 80 bytes, and so does each of the original's. A mistyped step and move limit, such as 0.000001mm and 0.000002mm, can use up all of your memory.
+- The new list has no cap on its size, and is built in memory. A move takes about 80 bytes, and so does each of the original's. `--center` adds about 50 for each new move. A mistyped step and move limit, such as 0.000001mm and 0.000002mm, can use up all of your memory.
 
 It exits with 1 if the list is wrong or doesn't fit the hoop or a DST file, with 2 for a wrong option or a file that it can't read, and with 3 if it can't write the new list.
+
+### Starting from the hoop's center
+
+With `--center`, you don't move the needle by hand. The new list, as text or as DST, begins with one more jump, which puts the middle of what's sewn at the hoop's center. The commands after it are unchanged, and the summary says `Start the needle at the hoop's center`.
+
+The needle still goes to the original's start and along all of its jumps, and those have to be inside the hoop too. So a design whose start or jumps lie far to one side may fit without `--center`, and be refused with it. So is one that exactly fills the hoop with an odd number of steps. The message says how large a hoop it would need.
 
 ## The stitch list
 
@@ -63,7 +70,7 @@ Keep your text list, since a DST file doesn't have:
 - **Color names.** It only says when to change. The colors read back as 1, 2, 3 and so on, so one that's used twice gets two thread lengths.
 - **Which stitches are locks.** They're all sewn, but read back as plain stitches. If you convert that file, a tie can be merged unless it's in its thread's first five or last five stitches.
 - **The difference between a cut and a row of jumps.** A cut is written as three jumps of no length, and a machine may cut at any three jumps in a row. The summary warns of such rows inside a thread. Dividing a long jump can make one, so give your machine's real `--max-jump`. Such a row reads back with a cut if it directly follows a stitch, and three `jump 0 0` read back as a cut anywhere.
-- **The summary,** which only goes to standard error. Note where it says to start the needle.
+- **The summary,** which only goes to standard error. Note where it says to start the needle, or use `--center`.
 
 ## What's proved
 
@@ -86,7 +93,13 @@ These hold for any design, size and machine.
 
 **The hoop** (src/hoops.stet, src/starts.stet)
 - The needle's whole path is no wider and no taller than the hoop, and from the start that's worked out for the summary, it stays inside.
-- A design is refused for the hoop only if its rounded positions don't fit, with its start and its jumps. One whose true size fits, when rounded up to whole steps, is always accepted.
+- Without `--center`, a design is refused for the hoop only if its rounded positions don't fit, with its start and its jumps. One whose true size fits, when rounded up to whole steps, is always accepted.
+
+**With `--center`** (src/centering.stet)
+- The middle of what's sewn is at the hoop's center, or half a machine step higher, on each axis.
+- The list is the one described above, with only jumps before it. So the design moves as a whole, and no stitch is added or removed.
+- Those jumps are one move, divided as any jump is, and none is over the limit. There are none if it has no length.
+- From the hoop's center, the needle's whole path stays inside the hoop. Centering is only refused if it wouldn't.
 
 **DST files** (src/dst_records.stet, src/dst_reading.stet, src/dst_writing.stet)
 - Records are written and read by the format's table of bits, and none that's written sets opposite bits.
@@ -96,7 +109,7 @@ These hold for any design, size and machine.
 - A machine is refused for DST only if its step isn't 0.1 mm or a move limit is over 12.1 mm, and otherwise each move fits one record. A design is refused for DST only if a number doesn't fit the header.
 
 **The command** (src/main.stet)
-- The list that it goes to write is the one that it parsed, converted at the size and for the machine that the options give.
+- The list that it goes to write is the one that it parsed, converted at the size and for the machine that the options give, and centered just if they have `--center`.
 - It parses all that it read, and a conversion only succeeds if the call that saves or prints the list did.
 - It only goes to save a DST file for a machine that suits DST, and after the whole design has been encoded.
 - Apart from DST's limits, a machine is refused only if a move limit is under one diagonal step, or its shortest stitch is over its longest.
@@ -115,6 +128,6 @@ These hold for any design, size and machine.
 - The messages and exit codes.
 - That `--out` is saved whole or not at all, and doesn't replace an original that's given by name or by `< FILE`. It can't tell where a pipe comes from, or stop your shell's `>` or `>>` from writing to the original.
 
-test/long_design.py also puts a million stitches through the built program. It checks the printed position of every stitch, lock, jump, cut and color change against exact fractions and a plain model of merging, along with the move limits and the summary's figures. That conversion takes under a second, and about 200 MB.
+test/long_design.py also puts a million stitches through the built program. It checks the printed position of every stitch, lock, jump, cut and color change against exact fractions and a plain model of merging, along with the move limits and the summary's figures. That conversion takes under a second, and about 200 MB. It then checks the same design with `--center`.
 
 test/long_dst.py checks the writing of 200,000 random commands and the reading of as many records against a plain model of the format, and tries the most records that a file holds. No DST file has been tried on a machine, or in other software.
