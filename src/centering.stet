@@ -12,6 +12,8 @@ pub data HoopNeeded { width: Int, height: Int }
 
 // Returns the design with a jump before it, which puts the middle of what's sewn at the start.
 pub fn center(design: Design, machine: Machine) -> Design {
+  // A list with no stitches is refused when it's scaled.
+  require design.commands.any(command => command.is_sewn())
   proved require keeps_move_limits(design.commands, machine.limits)
   claim if succeeds { is_centered(result) }
   claim if succeeds { is_moved_whole(result, design) }

@@ -592,3 +592,10 @@ test "--center takes no value" with scenarios {
     expect run_command("leaf {machine_options} --center=1mm").exit_code == 2
   })
 }
+
+test "a list with no stitches is refused before it's centered" with scenarios {
+  with_tool(() => {
+    expect run_command("{machine_options} --center", input: list_of("jump 5 5, cut"))
+      == refusal(1, "the list has no stitches")
+  })
+}
