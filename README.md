@@ -79,51 +79,52 @@ These hold for any design, size and machine.
 **The size** (src/scaling.stet)
 - What's sewn is the end of each thread's first stitch or lock, and both ends of every other.
 - Before rounding and merging, what's sewn is exactly as wide or as tall as you asked, and no larger than the other side if you gave both. With no size, it's as large as its `step` line makes it.
-- A list can always be scaled, unless it has no stitches, has no size, or is flat in each direction whose size you gave.
+- A list can always be scaled, unless it has no stitches, has neither a `step` line nor a size from you, or is flat in each direction whose size you gave.
 
 **The new list** (src/converting.stet)
 - Every stitch, lock and jump that's kept ends within half a machine step of its exactly scaled position, on each axis. Every cut and color change happens that close to its own position too.
 - No stitch or jump is longer than its limit, in any direction.
-- Every lock, jump, cut and color change is kept. So are a run's first and last stitches, the stitch that a lock starts from, and the first five and last five stitches of a thread with no lock. All that's kept stays in order, and keeps its kind.
+- Every lock, jump, cut and color change is kept. So are the first and last stitches of each *run* (a row of stitches and locks with nothing else between them), the stitch that a lock starts from, and the first five and last five stitches of a thread with no lock. All that's kept stays in order, and keeps its kind.
 - Each thread's first stitch or lock is kept, and the needle goes into the fabric nowhere before it.
 - A stitch is only removed if it would have landed closer than the shortest stitch to the one that's kept just before it or just after it, with no jump, cut or color change between them.
-- Within a run, a stitch is only left under the shortest if both it and the one before it have to stay. That's measured before dividing.
+- Within a run, a stitch is only left under the shortest if both it and the one before it are among those that are always kept. That's measured before dividing, which can leave shorter pieces.
 - A move is only divided if it's over its limit. A jump is divided into jumps. A thread's first stitch or lock gets jumps that lead up to it, under the smaller of the two limits, and any other gets plain stitches. Nothing else is added.
-- The pieces are evenly spread along their move. On each axis, each ends within half a step of its share of the line between the move's rounded ends, and none has no length.
+- The pieces are evenly spread along their move. Each has some length, and ends within half a step, on each axis, of its share of the line between the move's rounded ends.
 
 **The hoop** (src/hoops.stet, src/starts.stet)
-- The needle's whole path is no wider and no taller than the hoop, and from the start that's worked out for the summary, it stays inside.
-- Without `--center`, a design is refused for the hoop only if its rounded positions don't fit, with its start and its jumps. One whose true size fits, when rounded up to whole steps, is always accepted.
+- The needle's whole path, with its start and its jumps, is no wider and no taller than the hoop. If you start where the summary says, it stays inside.
+- A design is refused for the hoop only if that path doesn't fit, once it's rounded and before merging. It's enough that the path's exact size fits when rounded up to whole steps. The path can be larger than the finished size, and `--center` can need more room still.
 
 **With `--center`** (src/centering.stet)
 - The middle of what's sewn is at the hoop's center, or half a machine step higher, on each axis.
-- The list is the one described above, with only jumps before it. So the design moves as a whole, and no stitch is added or removed.
+- The list is the same as without `--center`, with only jumps before it. So the design moves as a whole, and no stitch is added or removed.
 - Those jumps are one move, divided as any jump is, and none is over the limit. There are none if it has no length.
-- From the hoop's center, the needle's whole path stays inside the hoop. Centering is only refused if it wouldn't.
+- From the hoop's center, the needle's whole path stays inside the hoop. A design that fits without `--center` is only refused with it if that path would leave the hoop.
 
 **DST files** (src/dst_records.stet, src/dst_reading.stet, src/dst_writing.stet)
 - Records are written and read by the format's table of bits, and none that's written sets opposite bits.
-- The bytes that are made for a list put the needle in exactly where the list would, in the same order, and nowhere else.
-- The reader accepts those bytes. What it gives, before that's converted, has the same holes and color changes and no others, and every cut. Each is at its position, after the same holes and color changes. It may have more cuts.
-- Any other file with valid records and an end is accepted too, and is read with just its own holes and color changes, and a cut for each three successive jumps of no length.
+- A DST file puts the needle in exactly where the new list would, in the same order, and nowhere else. It has just the list's color changes, and all of its cuts, each in its place.
+- Any file with valid records and an end can be read. Reading adds and loses no stitch or color change, and finds a cut at each three successive jumps of no length. So a file that you wrote reads back with all of those in their places, before it's converted again.
 - A machine is refused for DST only if its step isn't 0.1 mm or a move limit is over 12.1 mm, and otherwise each move fits one record. A design is refused for DST only if a number doesn't fit the header.
 
 **The command** (src/main.stet)
-- The list that it goes to write is the one that it parsed, converted at the size and for the machine that the options give, and centered just if they have `--center`.
-- It parses all that it read, and a conversion only succeeds if the call that saves or prints the list did.
-- It only goes to save a DST file for a machine that suits DST, and after the whole design has been encoded.
+- The new list is your design, converted at the size and for the machine that you gave, and centered only if you gave `--center`.
+- All of the input goes to the reader, and a conversion only succeeds if saving or printing did.
+- Saving a DST file only begins once the machine and the whole design have been found to suit DST.
 - Apart from DST's limits, a machine is refused only if a move limit is under one diagonal step, or its shortest stitch is over its longest.
 
 ### Where the proofs stop
 
-- They begin once the list and the options have been read, and end before anything is turned into text. So the start is proved as a number, and the line that prints it is only tested. For a DST file, they do cover the bytes of its records.
-- They're about runs that finish. Overflow, indexes and some preconditions are checked at run time, and would stop the program. Time and memory aren't proved.
+- They begin once the options and a text list have been read, and end before anything is turned into text. So the start is proved as a number, and the line that prints it is only tested.
+- **A DST file's jumps are only tested, and so is that it gains no stray cut,** in writing and in reading. So the move limits and the hoop are proved for the list that a file is made from, and only tested for the file itself.
+- Each check above is proved to refuse only what it should. That the command refuses nothing else is only tested.
+- They're about conversions that finish. Overflow, indexes and some preconditions are checked at run time, and would stop the program. Time and memory aren't proved.
 
 ## What's only tested
 
 - Reading and writing the list's text, and reading lengths and options.
 - Which `--out` names get DST, what the header's fields hold, and that the bytes which were made are the ones saved.
-- A DST file's jumps, the numbers of its colors, and which other rows of jumps are read with a cut.
+- The numbers that a DST file's colors get, and which other rows of jumps are read with a cut.
 - The summary's text, and its size, counts, thread, time and warnings.
 - The messages and exit codes.
 - That `--out` is saved whole or not at all, and doesn't replace an original that's given by name or by `< FILE`. It can't tell where a pipe comes from, or stop your shell's `>` or `>>` from writing to the original.
