@@ -1,7 +1,7 @@
 # Notes
 
 ## Open questions
-- **Should `--center` shorten travel that would leave the hoop?** The commands after its jump stay the same, so the needle still goes to the original's start and along every jump. If that's outside the hoop, the design is refused, by rule 5, even if all that's sewn would fit. Going straight to the first stitch would save a design whose start is far away, but would change those commands.
+None.
 
 ## Rules that always hold
 A *thread* is the stitches and locks between one cut or color change and the next, or the list's start or end. A jump doesn't end a thread, but it does end a *run*.
@@ -47,7 +47,7 @@ A *thread* is the stitches and locks between one cut or color change and the nex
 - The needle starts at the hoop's center, and the list begins with a jump that puts the middle of what's sewn there. The middle is halfway across the summary's size, so it's measured after merging.
 - The jump is a whole number of steps, and a half goes to the higher one. It comes before any `color`, is left out if it has no length, and is divided as any jump is. It's never joined to a jump that follows.
 - It counts among the jumps and in the sewing time. All but one of its pieces count as added moves.
-- A design is also refused if any position of the centered list is more than half the hoop from its center. So is one that exactly fills the hoop with an odd number of steps, since it would be half a step outside.
+- Travel is never shortened. A design is refused if any position of the centered list is more than half the hoop from its center, even if all of its holes would fit. So is one that exactly fills the hoop with an odd number of steps, since it would be half a step outside.
 - That refusal names the smallest hoop that would do. A design that doesn't fit even without `--center` gets the usual one.
 
 ### Reading DST
