@@ -599,3 +599,38 @@ test "a list with no stitches is refused before it's centered" with scenarios {
       == refusal(1, "the list has no stitches")
   })
 }
+
+test "a stitch after a jump puts no hole in bare fabric" with scenarios {
+  original = "stitch 0 0, stitch 50 0, jump 150 0, stitch -150 30, stitch -50 0"
+  converted = "stitch 0 0, stitch 50 0, jump 75 0, jump 75 0, jump -50 10, jump -50 10, "
+    + "stitch -50 10, stitch -50 0"
+  summary = """
+    Size: 5.00 x 3.00 mm
+    Start the needle at x -10.00 mm, y -1.50 mm from the hoop's center
+    4 stitches, 4 jumps, 0 cuts, 0 color changes
+    Merged 0 tiny stitches, and added 3 moves to divide long ones
+    Sewing time: about 0:00:01 at 800 stitches a minute
+    Thread: 0.013 m
+      (no color)  0.013 m
+
+    """
+  expect_conversion("--max-stitch 7mm --max-jump 12.1mm", original, converted, summary)
+}
+
+test "a lock after a jump is scaled and centered by its end alone" with scenarios {
+  original = "lock 0 0, stitch 25 0, jump 50 0, lock -50 15, stitch -25 0"
+  converted = "jump -25 -15, lock 0 0, stitch 50 0, jump 33 0, jump 34 0, jump 33 0, "
+    + "jump -33 10, jump -34 10, lock -33 10, stitch -50 0"
+  summary = """
+    Size: 5.00 x 3.00 mm
+    Start the needle at the hoop's center
+    4 stitches, 6 jumps, 0 cuts, 0 color changes
+    Merged 0 tiny stitches, and added 4 moves to divide long ones
+    Sewing time: about 0:00:01 at 800 stitches a minute
+    Thread: 0.013 m
+      (no color)  0.013 m
+
+    """
+  options = "--max-stitch 7mm --max-jump 4mm --width 5mm --center"
+  expect_conversion(options, original, converted, summary)
+}
