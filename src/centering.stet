@@ -4,8 +4,7 @@ import ./converting { keeps_move_limits }
 import ./designs { Coordinate, Design, Point, is_shifted, origin }
 import ./dividing { divide, is_between, is_division }
 import ./machines { Limits, Machine }
-import ./scaling { ends_of, nearest, sewn_bounds, stitch_ends }
-import ./threads { leading_jumps_keep_threads }
+import ./scaling { holes, holes_made, nearest, sewn_bounds }
 
 // The size, in machine steps, of the smallest hoop that would hold the centered design.
 pub data HoopNeeded { width: Int, height: Int }
@@ -31,8 +30,8 @@ pub fn center(design: Design, machine: Machine) -> Design {
 
   var centered = jump_to(start, machine)
   centered.extend(design) catch _ { panic("a path that's inside a hoop is within reach") }
-  proof stitch_ends_move(centered, design, centered.commands.size)
-  proof middle_moves(stitch_ends(centered), stitch_ends(design), sewn, start)
+  proof holes_move(centered, design, centered.commands.size)
+  proof middle_moves(holes(centered), holes(design), sewn, start)
   centered
 }
 
@@ -71,9 +70,7 @@ fn jump_to(target: Point, machine: Machine) -> Design {
 
 // On each axis, the middle of what's sewn is at the start, or half a step above it.
 spec fn is_centered(design: Design) -> Bool {
-  any sewn: Bounds {
-    is_tight(sewn, stitch_ends(design)) and centers(origin, sewn)
-  }
+  any sewn: Bounds { is_tight(sewn, holes(design)) and centers(origin, sewn) }
 }
 
 // Says that this start puts the rectangle's middle at 0 or 1/2, with the halves multiplied out.
@@ -113,28 +110,27 @@ spec fn stays_in_hoop(path: [Point], start: Point, limits: Limits) -> Bool {
 
 spec fn fits_when_centered(design: Design, limits: Limits) -> Bool {
   any sewn: Bounds {
-    is_tight(sewn, stitch_ends(design)) and any start: Point {
+    is_tight(sewn, holes(design)) and any start: Point {
       centers(start, sewn) and stays_in_hoop(design.positions, start, limits)
     }
   }
 }
 
 // The new jumps sew nothing, so what the first `done` commands sew is only shifted.
-proof fn stitch_ends_move(moved: Design, design: Design, done: Int) {
+proof fn holes_move(moved: Design, design: Design, done: Int) {
   require is_moved_whole(moved, design), 0 <= done <= moved.commands.size
   claim is_shifted(
-    range_list(0, done).flat_map(at => ends_of(moved, at)),
-    range_list(0, max(done - added_count(moved, design), 0)).flat_map(at => ends_of(design, at)),
+    range_list(0, done).flat_map(at => holes_made(moved, at)),
+    range_list(0, max(done - added_count(moved, design), 0)).flat_map(at => holes_made(design, at)),
     moved.positions[added_count(moved, design)],
   )
 
   added = added_count(moved, design)
-  if done > 0 { stitch_ends_move(moved, design, done - 1) }
+  if done > 0 { holes_move(moved, design, done - 1) }
   if done > added {
-    leading_jumps_keep_threads(moved.commands, added, done - 1)
     prove is_shifted(
-      ends_of(moved, done - 1),
-      ends_of(design, done - 1 - added),
+      holes_made(moved, done - 1),
+      holes_made(design, done - 1 - added),
       moved.positions[added],
     )
   }

@@ -24,6 +24,7 @@ pub fn convert(original: Design, scale: Scale, machine: Machine) -> Conversion {
   claim if succeeds { result.keeps_unmarked_ties(original) }
   claim if succeeds { result.merges_tiny_stitches(original, machine.limits) }
   claim if succeeds { result.adds_only_pieces(original) }
+  claim if succeeds { result.spares_bare_fabric(original) }
   claim if succeeds { result.follows_moves(original, machine) }
   claim if succeeds { result.keeps_thread_starts(original, scale) }
   claim if succeeds { keeps_move_limits(result.design.commands, machine.limits) }
@@ -333,6 +334,25 @@ pub spec fn Conversion.adds_only_pieces(self, original: Design) -> Bool {
         }
     }
   }
+}
+
+// A hole is only added between two holes that have no jump, cut or color change between them, in
+// the original or in the new design.
+pub spec fn Conversion.spares_bare_fabric(self, original: Design) -> Bool {
+  every i, index in @indexes {
+    if index is some(last) {
+      first = count_written(@indexes[..i])
+      if (any added in first..last { makes_hole(@design, added) }) {
+        makes_hole(original, i - 1)
+          and makes_hole(original, i)
+          and every j in first - 1..=last { makes_hole(@design, j) }
+      }
+    }
+  }
+}
+
+spec fn makes_hole(design: Design, at: Int) -> Bool {
+  design.commands.get(at) is some(:move(:stitch | :lock, _))
 }
 
 // All that's added between two kept commands lies on the second one's move.

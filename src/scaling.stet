@@ -5,7 +5,7 @@ import ./bounds { Bounds, is_tight }
 import ./designs { Coordinate, Design, Point, reach }
 import ./lengths { Length, Term }
 import ./stitch_lists { StitchList }
-import ./threads { is_first_stitch, starts_thread }
+import ./threads { starts_thread }
 
 type Divisor = i128 where 1 <= it <= 2_000_000_000_000_000_000_000_000_000_000_000_000
 
@@ -61,12 +61,12 @@ fn Scale.is_below(self, other: Scale) -> Bool {
 
 // Returns the bounds of what's sewn. Jumps and the travel to a thread's first stitch don't count.
 pub fn sewn_bounds(design: Design) -> Bounds? {
-  claim (result is none) == stitch_ends(design).is_empty()
-  claim if result is some(sewn) { is_tight(sewn, stitch_ends(design)) }
+  claim (result is none) == holes(design).is_empty()
+  claim if result is some(sewn) { is_tight(sewn, holes(design)) }
 
   var ends = List<Point>()
   for at, command in design.commands {
-    invariant ends == range_list(0, at).flat_map(i => ends_of(design, i))
+    invariant ends == range_list(0, at).flat_map(i => holes_made(design, i))
 
     if starts_thread(design.commands, at) {
       ends.push(design.positions[at + 1])
@@ -78,16 +78,14 @@ pub fn sewn_bounds(design: Design) -> Bounds? {
   if ends.is_empty() { none } else { Bounds.around(ends) }
 }
 
-// The end of each thread's first stitch or lock, and both ends of every other.
-pub spec fn stitch_ends(design: Design) -> [Point] {
-  range_list(0, design.commands.size).flat_map(at => ends_of(design, at))
+// The points where the needle goes into the fabric.
+pub spec fn holes(design: Design) -> [Point] {
+  range_list(0, design.commands.size).flat_map(at => holes_made(design, at))
 }
 
-pub spec fn ends_of(design: Design, at: Int) -> [Point] {
-  if is_first_stitch(design.commands, at) {
+pub spec fn holes_made(design: Design, at: Int) -> [Point] {
+  if design.commands.get(at) is some(:move(:stitch | :lock, _)) {
     [design.positions[at + 1]]
-  } else if design.commands.get(at) is some(:move(:stitch | :lock, _)) {
-    design.positions[at..at + 2]
   } else {
     []
   }
@@ -116,14 +114,14 @@ pub spec fn Scale.gives_size(
   any sewn: Bounds {
     across = @overshoot(sewn.high.x - sewn.low.x, machine_step, size.width)
     down = @overshoot(sewn.high.y - sewn.low.y, machine_step, size.height)
-    is_tight(sewn, stitch_ends(list.design)) and max(across, down) == 0
+    is_tight(sewn, holes(list.design)) and max(across, down) == 0
   }
 }
 
 // A list needs stitches, and either a step of its own or some length along a side that was given.
 pub spec fn is_scalable(list: StitchList, size: FinishedSize) -> Bool {
   any sewn: Bounds {
-    is_tight(sewn, stitch_ends(list.design))
+    is_tight(sewn, holes(list.design))
       and ((size.width is none and size.height is none and list.step is not none)
         or (size.width is not none and sewn.low.x < sewn.high.x)
         or (size.height is not none and sewn.low.y < sewn.high.y))

@@ -25,6 +25,58 @@ test "a summary has the size, the counts, the time and the thread" {
   ]
 }
 
+// A hole's place, in machine steps, and the places that the needle jumps to on its way there.
+data Visit { detour: List<(i8, i8)>, hole: (i8, i8) }
+
+// Returns commands for `summary`, which shrinks them to a tenth.
+fn visiting(threads: [List<Visit>]) -> Text {
+  var text = "", x = 0, y = 0
+  for visits in threads {
+    for visit in visits {
+      for at, (to_x, to_y) in visit.detour + [visit.hole] {
+        kind = if at < visit.detour.size { "jump" } else { "stitch" }
+        text.add("{kind} {10 * (to_x - x)} {10 * (to_y - y)}, ")
+        x = to_x
+        y = to_y
+      }
+    }
+
+    text.add("cut, ")
+  }
+
+  text
+}
+
+// Such a thread is all ties, so none of its holes is merged.
+type ShortThread = List<Visit> where 1 <= it.size <= 10
+
+test "the size and the thread are those of the holes, wherever the jumps go" (
+  first: ShortThread,
+  second: ShortThread,
+) {
+  var xs = List<Int>(), ys = List<Int>(), mm = 0.0
+  for visits in [first, second] {
+    for at, visit in visits {
+      (x, y) = visit.hole
+      if at > 0 {
+        mm += F64(x - xs[xs.size - 1]).hypot(F64(y - ys[ys.size - 1])) * 0.1
+      }
+
+      xs.push(x)
+      ys.push(y)
+    }
+  }
+
+  lines = summary(visiting([first, second]))
+  expect lines[0] == "Size: {span_in_mm(xs)} x {span_in_mm(ys)} mm"
+  expect lines[5] == "Thread: {(mm / 1000.0).to_fixed(3)} m"
+}
+
+fn span_in_mm(coordinates: [Int]) -> Text {
+  sorted = coordinates.sorted()
+  (F64(sorted[sorted.size - 1] - sorted[0]) / 10.0).to_fixed(2)
+}
+
 test "the hoop's center may lie between two steps" {
   expect summary("stitch 50 0")
     .has("Start the needle at x -0.25 mm, y 0.00 mm from the hoop's center")

@@ -103,11 +103,3 @@ pub proof fn jumps_sew_nothing(commands: [Command], first: Int, end: Int) {
 
   if first < end { jumps_sew_nothing(commands, first, end - 1) }
 }
-
-pub proof fn leading_jumps_keep_threads(commands: [Command], jumps: Int, at: Int) {
-  require 0 <= jumps <= at <= commands.size
-  require every i in 0..jumps { commands[i] is :move(:jump, _) }
-  claim is_unsewn(commands, at) == is_unsewn(commands[jumps..], at - jumps)
-
-  if at > jumps { leading_jumps_keep_threads(commands, jumps, at - 1) }
-}
