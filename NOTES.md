@@ -4,24 +4,26 @@
 None.
 
 ## Rules that always hold
-A *thread* is the stitches and locks between one cut or color change and the next, or the list's start or end. A jump doesn't end a thread, but it does end a *run*.
+A *thread* is the stitches and locks between one cut or color change and the next, or the list's start or end. A jump doesn't end a thread, but it does end a *run*. A *hole* is where a stitch or lock ends. A thread's first stitch or lock is *travel*, and so is any that directly follows a jump, even `jump 0 0`.
 
 1. Every stitch that's kept lands within half a machine step of its true position on each axis, however long my design is.
 2. No stitch or jump is longer than my machine's limit.
 3. My locking stitches, thread cuts and color changes are all there, in their order.
 4. Merging doesn't eat my design: a stitch only goes if the one that's kept just before it or just after it is closer to it than the shortest stitch.
 5. I never get a list that doesn't fit my hoop. With `--center`, it has to fit from the hoop's center.
-6. A jump is never sewn, and a stitch never becomes a jump, apart from the travel to a thread's first stitch.
+6. A jump is never sewn, and a stitch never becomes a jump, apart from the pieces that lead up to the end of travel.
 7. If I haven't marked a thread's locks, its first five and last five stitches are all in the new list.
 8. The needle never goes into the fabric before a thread's first stitch, and that stitch is still sewn, within half a step of its true position.
 9. A DST file puts the needle in exactly where the text list would, in the same order, and nowhere else.
 10. When I read back a DST file that I wrote, every cut and color change is still there, in its place.
 11. In a list made with `--center`, the middle of what's sewn is within half a machine step of the hoop's center, on each axis.
 12. `--center` moves my design as a whole, and adds or removes no stitch.
+13. A hole is only ever added between two holes that have no jump, cut or color change between them.
+14. The finished size is that of my design's holes, wherever its jumps go.
 
 ## Other rules
 - A move's limit is on its length, and not on each axis.
-- The finished size spans the end of each thread's first stitch or lock, and both ends of every other. The hoop has to hold the whole path, with the start and the jumps. Both are measured before merging, and the summary's size after it.
+- The hoop has to hold the whole path, with the start and the jumps. That path and the finished size are measured before merging, and the summary's size after it.
 - A design that doesn't fit is refused, and never shrunk or turned. So is one whose size rounds up past the hoop.
 - Without `--center`, no move is added to center a design. The start in the summary centers the needle's path, to a hundredth of a millimeter. If that rounding would put the path outside the hoop, the start is given exactly, as in `37.973` or `-299/6`.
 - A position that's halfway between two steps goes to the higher one.
@@ -32,11 +34,11 @@ A *thread* is the stitches and locks between one cut or color change and the nex
 - The longest stitch wins over the shortest, so dividing can leave short pieces if the two are close. The summary warns of them.
 - The warning of short stitches measures each plain stitch from its thread's last hole, even across jumps. The first one in the list, or after a cut or a color change, has no last hole.
 - An added stitch is within half a step, on each axis, of the line between its move's rounded ends.
-- A thread's first stitch or lock is written whole if it's within the longest stitch. A longer one is divided under the smaller of the longest stitch and the longest jump, into jumps and one last piece of its own kind. The summary counts those as jumps, and as added moves.
+- Travel is written whole if it's within the longest stitch. Longer travel is divided under the smaller of the longest stitch and the longest jump, into jumps and one last piece of its own kind. The summary counts those as jumps, and as added moves.
 - Any other long lock is divided into plain stitches and one last lock.
 - A lock that rounds to no length is written as `lock 0 0`, and the summary warns that it may not hold. There's no warning for a lock that's its thread's first move, which is only travel.
 - A thread's first stitch or lock uses no thread, and a color that has no other is listed with 0.000 m.
-- Thread that isn't cut counts as a straight float across jumps. Colors with exactly the same name are added together.
+- Thread is measured straight from each hole to the next of its thread, whichever way the jumps between them go. Colors with exactly the same name are added together.
 - A jump takes as long as a stitch. A `color` line takes no time before the first stitch, and after it counts as a change even if the name is the same.
 - The summary is also printed on standard error, unless the list itself is going to the terminal. The original's comments aren't copied.
 - Lines end with LF or CR LF. A list with any other break inside a line, such as a lone CR, a form feed or a Unicode line separator, is refused, since the commands after it could be taken for a comment or a color's name.
@@ -47,7 +49,7 @@ A *thread* is the stitches and locks between one cut or color change and the nex
 - The needle starts at the hoop's center, and the list begins with a jump that puts the middle of what's sewn there. The middle is halfway across the summary's size, so it's measured after merging.
 - The jump is a whole number of steps, and a half goes to the higher one. It comes before any `color`, is left out if it has no length, and is divided as any jump is. It's never joined to a jump that follows.
 - It counts among the jumps and in the sewing time. All but one of its pieces count as added moves.
-- Travel is never shortened. A design is refused if any position of the centered list is more than half the hoop from its center, even if all of its holes would fit. So is one that exactly fills the hoop with an odd number of steps, since it would be half a step outside.
+- The needle's path is never shortened. A design is refused if any position of the centered list is more than half the hoop from its center, even if all of its holes would fit. So is one that exactly fills the hoop with an odd number of steps, since it would be half a step outside.
 - That refusal names the smallest hoop that would do. A design that doesn't fit even without `--center` gets the usual one.
 
 ### Reading DST

@@ -53,7 +53,8 @@ A *thread* is the stitches and locks between one cut or color change and the nex
 
 - In a thread with no `lock`, the first five and last five stitches are taken for its ties, and are never merged. **A longer tie, or one in the middle of a thread, has to be marked with `lock`, or it can be merged.**
 - A thread with any `lock` is taken to have all of its ties marked. So if you mark its tie-in, mark its tie-off too.
-- A thread's first stitch or lock is travel, and the needle only goes in at its end. Only that end counts toward the size, and the move uses no thread. If it's over the longest stitch, jumps lead up to its last piece.
+- A thread's first stitch or lock is *travel*, and so is any that directly follows a jump. The needle only goes in at its end. If it's over the longest stitch, jumps lead up to its last piece.
+- The size spans just the holes. Thread is measured straight from each hole to the next of its thread.
 
 ## DST files
 
@@ -77,7 +78,7 @@ Keep your text list, since a DST file doesn't have:
 These hold for any design, size and machine.
 
 **The size** (src/scaling.stet)
-- What's sewn is the end of each thread's first stitch or lock, and both ends of every other.
+- What's sewn is the holes, at the end of each stitch and lock, wherever the jumps go.
 - Before rounding and merging, what's sewn is exactly as wide or as tall as you asked, and no larger than the other side if you gave both. With no size, it's as large as its `step` line makes it.
 - A list can always be scaled, unless it has no stitches, has neither a `step` line nor a size from you, or is flat in each direction whose size you gave.
 
@@ -88,7 +89,8 @@ These hold for any design, size and machine.
 - Each thread's first stitch or lock is kept, and the needle goes into the fabric nowhere before it.
 - A stitch is only removed if it would have landed closer than the shortest stitch to the one that's kept just before it or just after it, with no jump, cut or color change between them.
 - Within a run, a stitch is only left under the shortest if both it and the one before it are among those that are always kept. That's measured before dividing, which can leave shorter pieces.
-- A move is only divided if it's over its limit. A jump is divided into jumps. A thread's first stitch or lock gets jumps that lead up to it, under the smaller of the two limits, and any other gets plain stitches. Nothing else is added.
+- A move is only divided if it's over its limit. A jump is divided into jumps. Travel gets jumps that lead up to its last piece, under the smaller of the two limits, and any other stitch or lock gets plain stitches. Nothing else is added.
+- A hole is only added between two holes that have no jump, cut or color change between them.
 - The pieces are evenly spread along their move. Each has some length, and ends within half a step, on each axis, of its share of the line between the move's rounded ends.
 
 **The hoop** (src/hoops.stet, src/starts.stet)

@@ -24,9 +24,9 @@ test "a long jump is divided by the jump's limit" {
   expect centered("stitch 122 0") == "jump -61 0, jump -61 0, stitch 122 0"
 }
 
-test "travel doesn't count toward the middle, but the start of a stitch after a jump does" {
+test "travel doesn't count toward the middle, at a thread's start or after a jump" {
   design = "stitch 10 10, jump 30 0, stitch -10 4, cut, jump 90 90"
-  expect centered(design) == "jump -25 -12, {design}"
+  expect centered(design) == "jump -20 -12, {design}"
 }
 
 test "the design's start and its jumps may reach the hoop's edge, but not pass it by a step" {
@@ -56,15 +56,11 @@ test "a design is centered as a whole, unless it would leave the hoop" (
 ) {
   var text = "", path: List<(Int, Int)> = [(0, 0)], sewn = List<(Int, Int)>()
   for moves in threads {
-    var has_sewn = false
     for (kind, dx, dy) in moves {
       text.add("{kind.name} {dx} {dy}, ")
       (x, y) = path[path.size - 1]
       path.push((x + dx, y + dy))
-      if kind is :jump { continue }
-      if has_sewn { sewn.push((x, y)) }
-      sewn.push((x + dx, y + dy))
-      has_sewn = true
+      if kind is not :jump { sewn.push((x + dx, y + dy)) }
     }
 
     text.add("cut, ")

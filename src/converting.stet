@@ -6,7 +6,9 @@ import ./hoops { fits_hoop, fits_when_rounded, place_in_hoop }
 import ./machines { Limits, Machine, Reach }
 import ./merging { choose_kept, find_mergeable, is_well_merged }
 import ./scaling { Scale, is_in_register, is_rounded }
-import ./threads { is_first_stitch, is_unmarked_tie, is_unsewn, jumps_sew_nothing, starts_thread }
+import ./threads {
+  is_first_stitch, is_travel_stitch, is_unmarked_tie, is_unsewn, jumps_sew_nothing, only_travels,
+}
 
 // For each original command, `indexes` has its index in `design`, or none if it was merged. For a
 // move that was divided, that's the index of its last piece.
@@ -65,7 +67,7 @@ pub fn convert(original: Design, scale: Scale, machine: Machine) -> Conversion {
     if kept[at] {
       // A move between two points of the rectangle stays inside it.
       prove travel.holds(conversion.design.end()) and travel.holds(placed[at + 1])
-      is_travel = starts_thread(original.commands, at)
+      is_travel = only_travels(original.commands, at)
       append(edit conversion.design, command, placed[at + 1], is_travel, machine)
       conversion.indexes.push(conversion.design.commands.size - 1)
     } else {
@@ -80,6 +82,14 @@ pub fn convert(original: Design, scale: Scale, machine: Machine) -> Conversion {
     }
   } by {
     stays_unsewn(conversion, original, scale, at)
+  }
+
+  prove every at in 0..original.commands.size {
+    if makes_hole(original, at - 1) {
+      makes_hole(conversion.design, count_written(conversion.indexes[..at]) - 1)
+    }
+  } by {
+    still_follows_hole(conversion, original, scale, at)
   }
 
   conversion
@@ -147,8 +157,20 @@ proof fn stays_unsewn(conversion: Conversion, original: Design, scale: Scale, at
   }
 }
 
+// A command that followed a hole still does, since merging keeps a run's first stitch.
+proof fn still_follows_hole(conversion: Conversion, original: Design, scale: Scale, at: Size) {
+  require at < conversion.indexes.size == original.commands.size
+  require conversion.keeps_register(original, scale)
+  require conversion.keeps_run_ends(original)
+  claim if makes_hole(original, at - 1) {
+    makes_hole(conversion.design, count_written(conversion.indexes[..at]) - 1)
+  }
+
+  if at > 0 { still_follows_hole(conversion, original, scale, at - 1) }
+}
+
 // Adds a command. If it's a move, it goes to `target` in as many pieces as the machine needs.
-// `is_travel` says that it's a thread's first stitch or lock.
+// `is_travel` says that it's the first stitch or lock of a run.
 fn append(edit design: Design, command: Command, target: Point, is_travel: Bool, machine: Machine) {
   proved require if is_travel { command.is_sewn() }
   claim (old design.commands).is_prefix_of(design.commands)
@@ -330,7 +352,11 @@ pub spec fn Conversion.adds_only_pieces(self, original: Design) -> Bool {
       i < original.commands.size
         and count_written(@indexes[..i]) <= last < @design.commands.size
         and every j in count_written(@indexes[..i])..last {
-          is_piece(@design.commands[j], original.commands[i], is_first_stitch(original.commands, i))
+          is_piece(
+            @design.commands[j],
+            original.commands[i],
+            is_travel_stitch(original.commands, i),
+          )
         }
     }
   }
@@ -359,7 +385,7 @@ spec fn makes_hole(design: Design, at: Int) -> Bool {
 pub spec fn Conversion.follows_moves(self, original: Design, machine: Machine) -> Bool {
   every i, index in @indexes {
     if index is some(last) {
-      is_travel = is_first_stitch(original.commands, i)
+      is_travel = is_travel_stitch(original.commands, i)
       is_written_in(@design, count_written(@indexes[..i]), last, is_travel, machine)
     }
   }
@@ -391,7 +417,7 @@ pub spec fn is_written_in(
   is_division(stops, min(machine.reach(:stitch), machine.reach(:jump)))
 }
 
-// Jumps lead up to a jump or a thread's first move, and plain stitches to any other stitch or lock.
+// Jumps lead up to a jump or to travel, and plain stitches to any other stitch or lock.
 pub spec fn is_piece(piece: Command, whole: Command, is_travel: Bool) -> Bool {
   :move(kind, _) = whole else return false
   if kind is :jump or is_travel { piece is :move(:jump, _) } else { piece is :move(:stitch, _) }

@@ -19,8 +19,8 @@ test "rounding doesn't build up" {
 }
 
 test "each kind of move is divided by its own limit" {
-  expect converted("lock 0 0, jump 200 0, stitch -120 0, lock 0 60")
-    == "lock 0 0, jump 100 0, jump 100 0, "
+  expect converted("lock 0 0, jump 200 0, lock 0 0, stitch -120 0, lock 0 60")
+    == "lock 0 0, jump 100 0, jump 100 0, lock 0 0, "
       + "stitch -40 0, stitch -40 0, stitch -40 0, stitch 0 30, lock 0 30"
 }
 
@@ -29,8 +29,15 @@ test "a slanted move is divided along its line, and one at the limit is left who
     == "lock 0 0, stitch 33 -13, stitch 34 -14, stitch 33 -13, stitch -30 40"
 }
 
-test "a thread's long first move is divided into jumps, and keeps its kind at the end" {
-  opening = each("", "jump 9 0, ", "lock 0 0, cut, ", "lock 0 0, color Red, jump 0 0, jump 9 0, ")
+test "a run's long first move is divided into jumps, and keeps its kind at the end" {
+  opening = each(
+    "",
+    "jump 9 0, ",
+    "lock 0 0, jump 9 0, ",
+    "stitch 0 0, jump 0 0, ",
+    "lock 0 0, cut, ",
+    "lock 0 0, color Red, jump 0 0, jump 9 0, ",
+  )
   kind = each("stitch", "lock")
   expect converted("{opening}{kind} 50 0") == "{opening}{kind} 50 0"
   expect converted("{opening}{kind} 51 0") == "{opening}jump 26 0, {kind} 25 0"

@@ -11,16 +11,13 @@ pub fn thread_by_color(design: Design, step: Length) -> Map<Text?, F64> {
     match command {
       :move(:jump, _) => {}
       :move(:stitch | :lock, _) => {
-        (start, end) = (design.positions[at], design.positions[at + 1])
+        hole = design.positions[at + 1]
 
-        // Thread that isn't cut floats straight across, whichever way the jumps went. A thread's
-        // first move uses none, but its color is still listed.
+        // Thread that isn't cut lies straight from hole to hole, whichever way the jumps went. A
+        // thread's first move uses none, but its color is still listed.
         edit total = totals.get_or_insert(color, 0.0)
-        if attached_at is some(hole) {
-          total += (distance(hole, start) + distance(start, end)) * step_mm
-        }
-
-        attached_at = end
+        if attached_at is some(last) { total += distance(last, hole) * step_mm }
+        attached_at = hole
       }
       :cut => attached_at = none
       :color(name) => {

@@ -20,7 +20,7 @@ test "stitches need no color, and a color that sews nothing isn't listed" {
 
 test "jumps take thread only if it's attached at both ends" {
   run = "stitch 0 0, stitch 2 0"
-  expect thread("{run}, jump 6 0, jump 0 8, stitch 2 0") == ["none 7"]
+  expect thread("{run}, jump 4 0, jump 0 8, stitch 2 0") == ["none 6"]
   expect thread("jump 9 9, {run}, cut, jump 6 8, {run}, jump 9 9") == ["none 2"]
   expect thread("{run}, jump 6 8, color Red, {run}") == ["none 1", "Red 1"]
 }

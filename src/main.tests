@@ -207,8 +207,8 @@ test "a thread has no ties around a jump in its middle" with scenarios {
     12 stitches, 1 jump, 0 cuts, 0 color changes
     Merged 2 tiny stitches, and added 0 moves to divide long ones
     Sewing time: about 0:00:01 at 800 stitches a minute
-    Thread: 0.034 m
-      (no color)  0.034 m
+    Thread: 0.032 m
+      (no color)  0.032 m
     Warning: 1 stitch under the shortest couldn't be merged
 
     """
@@ -282,12 +282,12 @@ test "travel is only divided if it's too long for a stitch, and then fits both l
   original = "stitch 60 0, stitch 0 30, cut, jump 20 0, stitch 90 0, stitch 0 30, jump 20 0, "
     + "stitch 90 0"
   converted = "stitch 60 0, stitch 0 30, cut, jump 20 0, jump 30 0, jump 30 0, stitch 30 0, "
-    + "stitch 0 30, jump 20 0, stitch 45 0, stitch 45 0"
+    + "stitch 0 30, jump 20 0, jump 30 0, jump 30 0, stitch 30 0"
   summary = """
     Size: 22.00 x 6.00 mm
     Start the needle at x -14.00 mm, y -3.00 mm from the hoop's center
-    6 stitches, 4 jumps, 1 cut, 0 color changes
-    Merged 0 tiny stitches, and added 3 moves to divide long ones
+    5 stitches, 6 jumps, 1 cut, 0 color changes
+    Merged 0 tiny stitches, and added 4 moves to divide long ones
     Sewing time: about 0:00:06 at 800 stitches a minute
     Thread: 0.017 m
       (no color)  0.017 m

@@ -5,7 +5,6 @@ import ./bounds { Bounds, is_tight }
 import ./designs { Coordinate, Design, Point, reach }
 import ./lengths { Length, Term }
 import ./stitch_lists { StitchList }
-import ./threads { starts_thread }
 
 type Divisor = i128 where 1 <= it <= 2_000_000_000_000_000_000_000_000_000_000_000_000
 
@@ -59,23 +58,19 @@ fn Scale.is_below(self, other: Scale) -> Bool {
   left.compare(right) < 0
 }
 
-// Returns the bounds of what's sewn. Jumps and the travel to a thread's first stitch don't count.
+// Returns the bounds of the holes, wherever the needle goes between them.
 pub fn sewn_bounds(design: Design) -> Bounds? {
   claim (result is none) == holes(design).is_empty()
   claim if result is some(sewn) { is_tight(sewn, holes(design)) }
 
-  var ends = List<Point>()
+  var found = List<Point>()
   for at, command in design.commands {
-    invariant ends == range_list(0, at).flat_map(i => holes_made(design, i))
+    invariant found == range_list(0, at).flat_map(i => holes_made(design, i))
 
-    if starts_thread(design.commands, at) {
-      ends.push(design.positions[at + 1])
-    } else if command.is_sewn() {
-      ends.extend(design.positions[at..at + 2])
-    }
+    if command.is_sewn() { found.push(design.positions[at + 1]) }
   }
 
-  if ends.is_empty() { none } else { Bounds.around(ends) }
+  if found.is_empty() { none } else { Bounds.around(found) }
 }
 
 // The points where the needle goes into the fabric.

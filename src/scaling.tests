@@ -36,8 +36,8 @@ test "a list needs stitches and a size" {
   expect corner("stitch 1 1", FinishedSize {}) fails :no_size
 }
 
-test "a stitch's start counts toward the size, and so does a lock" {
-  text = "jump 70 0\nstitch 0 0\njump 30 0\nlock -30 0\njump -10 0\nstitch 0 5"
+test "a lock counts toward the size, but the start of a move after a jump doesn't" {
+  text = "jump 70 0\nstitch 0 0\njump 90 0\nlock -50 0\njump -90 0\nstitch 60 5"
   expect corner(text, FinishedSize { width: length("8mm") }) == Point { x: 80, y: 20 }
 }
 
@@ -59,12 +59,8 @@ test "on the machine's grid, a design is within a step of its finished width" (
 ) {
   var design = Design(), x = 0, sewn_xs = List<Coordinate>()
   for (kind, dx) in moves + [(Kind.stitch, i8(0)), (Kind.stitch, i8(1))] {
-    if kind is not :jump {
-      if not sewn_xs.is_empty() { sewn_xs.push(x) }
-      sewn_xs.push(x + dx)
-    }
-
     x += dx
+    if kind is not :jump { sewn_xs.push(x) }
     design.move_to(kind, Point { x, y: 0 })
   }
 

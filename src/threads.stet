@@ -5,7 +5,16 @@ import ./designs { Command, Kind }
 // A list can't say which plain stitches are ties, so this many at each end of a thread are kept.
 const tie_stitches = 5
 
-// Says whether this is its thread's first stitch or lock, whose move is only travel.
+// Says whether this is a stitch or lock that only takes the needle to its hole. It begins a
+// run, so nothing may be sewn on its way.
+pub fn only_travels(commands: [Command], at: Size) -> Bool {
+  require at < commands.size
+  claim result == is_travel_stitch(commands, at)
+
+  commands[at].is_sewn() and (at == 0 or not commands[at - 1].is_sewn())
+}
+
+// Says whether this is its thread's first stitch or lock.
 pub fn starts_thread(commands: [Command], at: Size) -> Bool {
   require at < commands.size
   claim result == is_first_stitch(commands, at)
@@ -62,6 +71,13 @@ fn Tally.of_thread(commands: [Command], first: Size) -> Tally {
   }
 
   tally
+}
+
+// A thread's first stitch or lock is travel, and so is any that directly follows a jump.
+pub spec fn is_travel_stitch(commands: [Command], at: Int) -> Bool {
+  follows_jump = commands.get(at - 1) is some(:move(:jump, _))
+  is_first_stitch(commands, at)
+    or (follows_jump and commands.get(at) is some(:move(:stitch | :lock, _)))
 }
 
 pub spec fn is_first_stitch(commands: [Command], at: Int) -> Bool {

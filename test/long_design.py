@@ -74,9 +74,8 @@ def unmarked_ties(commands):
 
 
 def sewn_ranges(commands):
-    later = [commands[at] for thread in threads(commands) for at in thread[1:]]
-    xs = [c.x for c in commands if c.kind in SEWN] + [c.x - c.dx for c in later]
-    ys = [c.y for c in commands if c.kind in SEWN] + [c.y - c.dy for c in later]
+    xs = [c.x for c in commands if c.kind in SEWN]
+    ys = [c.y for c in commands if c.kind in SEWN]
     return (min(xs), max(xs)), (min(ys), max(ys))
 
 
@@ -127,11 +126,11 @@ def check_positions(stops, converted):
     """Checks that the new list goes to each stop in turn, and adds only the pieces of long moves."""
     reach = {kind: math.floor((limit / STEP) ** 2) for kind, limit in LIMITS.items()}
     first = start_x = start_y = 0
-    has_sewn = False
+    follows_hole = False
     for kind, x, y in stops:
         last = first
         while (converted[last].x, converted[last].y) != (x, y):
-            assert converted[last].kind == ("stitch" if kind in SEWN and has_sewn else "jump"), (kind, x, y)
+            assert converted[last].kind == ("stitch" if kind in SEWN and follows_hole else "jump"), (kind, x, y)
             last += 1
         assert converted[last].kind == kind, (kind, x, y)
 
@@ -141,8 +140,7 @@ def check_positions(stops, converted):
             assert 2 * abs((piece.x - start_x) * count - dx * done) <= count, piece
             assert 2 * abs((piece.y - start_y) * count - dy * done) <= count, piece
         first, start_x, start_y = last + 1, x, y
-        if kind != "jump":
-            has_sewn = kind in SEWN
+        follows_hole = kind in SEWN
     assert first == len(converted)
 
 
@@ -183,7 +181,7 @@ def check_summary(summary, converted, merged, added):
         elif c.kind == "cut":
             hole = None
         elif c.kind in SEWN:
-            steps = math.dist(hole, (c.x - c.dx, c.y - c.dy)) + math.hypot(c.dx, c.dy) if hole else 0
+            steps = math.dist(hole, (c.x, c.y)) if hole else 0
             meters[color] += steps * STEP.numerator / STEP.denominator / 1000
             hole = (c.x, c.y)
     for label, length in [("Thread:", sum(meters.values())), *meters.items()]:
