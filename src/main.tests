@@ -97,6 +97,28 @@ test "the original is never replaced" with scenarios {
   })
 }
 
+test "an original that comes by standard input, after its title, isn't replaced" with scenarios {
+  commands = "stitch 0 0, stitch 30 0, stitch 0 20"
+  options = "--step 0.1mm --max-stitch 7mm --hoop 100x100mm"
+  summary = """
+    Size: 3.00 x 2.00 mm
+    Start the needle at x -1.50 mm, y -1.00 mm from the hoop's center
+    3 stitches, 0 jumps, 0 cuts, 0 color changes
+    Merged 0 tiny stitches, and added 0 moves to divide long ones
+    Sewing time: about 0:00:00 at 800 stitches a minute
+    Thread: 0.005 m
+      (no color)  0.005 m
+
+    """
+  with_tool(() => {
+    write_file("in", "# Leaf\n{list_of(commands)}")
+    expect run_command("{options} --width 6mm -o in", input: list_of(commands))
+      == refusal(2, "--out would replace the original list")
+    expect read_file("in") == "# Leaf\n{list_of(commands)}"
+    expect run_command("in {options}") == printed_list(commands, summary)
+  })
+}
+
 test "a design that doesn't fit is refused, and nothing is written" with scenarios {
   with_tool(() => {
     needs = "the design needs 127.00 x 42.30 mm with its start and its jumps"

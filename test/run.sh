@@ -21,6 +21,12 @@ cp in original
 ln -s in link
 expect_original_kept in -o link
 expect_original_kept -o in < in
+expect_original_kept -o in <> in
+{ read -r title; expect_original_kept -o in; } < in
+cat in | expect_original_kept -o in
+cat in | expect_original_kept -o link
+cat in | expect_original_kept /dev/stdin -o in
+cat in | expect_original_kept /dev/fd/3 -o in 3<&0 < /dev/null
 "$PROGRAM" $machine < in | diff new -
 
 expect_not_written() {
