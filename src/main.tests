@@ -1,4 +1,5 @@
 // These tests run the real main on a simulated computer.
+import file_details
 import server/scenarios {
   CommandResult, check_all_or_nothing, check_concurrent, read_file, read_file_bytes, run_command,
   start_command, write_file,
@@ -116,6 +117,48 @@ test "an original that comes by standard input, after its title, isn't replaced"
       == refusal(2, "--out would replace the original list")
     expect read_file("in") == "# Leaf\n{list_of(commands)}"
     expect run_command("in {options}") == printed_list(commands, summary)
+  })
+}
+
+type SomeBytes = List<u8> where it.size > 0
+
+test "whatever comes by standard input, a file that ends with it is kept" (
+  skipped: List<u8>,
+  drawn: SomeBytes,
+) with scenarios {
+  input = each(drawn, copy leaf.bytes, dst_file(leaf_header, "000003 000503 0000f3"))
+  (operand, out) = each(("", "in"), ("-", "in.dst"))
+  with_tool(() => {
+    write_file(out, skipped + input)
+    expect run_command("{operand} {machine_options} -o {out}", input: input)
+      == refusal(2, "--out would replace the original list")
+    expect read_file_bytes(out) == skipped + input
+  })
+}
+
+test "a file that doesn't end with all of standard input is replaced" with scenarios {
+  older: Text = each("", leaf[1..], "{leaf}\n", "S{leaf[1..]}", converted_leaf)
+  with_tool(() => {
+    write_file("new", older)
+    expect run_command("{machine_options} -o new", input: leaf).exit_code == 0
+    expect read_file("new") == converted_leaf
+  })
+}
+
+test "a copy is replaced if the original was named, or if it can't be read" with scenarios {
+  (operand, mode) = each(("leaf", 0o600), ("-", 0o200))
+  with_tool(() => {
+    write_file("new", leaf)
+    file_details.chmod("new", mode)
+    expect run_command("{operand} {machine_options} -o new", input: leaf).exit_code == 0
+    expect read_file("new") == converted_leaf
+  })
+}
+
+test "empty input isn't taken for the end of --out" with scenarios {
+  with_tool(() => {
+    expect run_command("{machine_options} -o leaf") == refusal(1, "the list has no stitches")
+    expect read_file("leaf") == leaf
   })
 }
 
