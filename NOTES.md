@@ -42,6 +42,7 @@ A *thread* is the stitches and locks between one cut or color change and the nex
 - A jump takes as long as a stitch. A `color` line takes no time before the first stitch, and after it counts as a change even if the name is the same.
 - The summary is also printed on standard error, unless the list itself is going to the terminal. The original's comments aren't copied.
 - Lines end with LF or CR LF. A list with any other break inside a line, such as a lone CR, a form feed or a Unicode line separator, is refused, since the commands after it could be taken for a comment or a color's name.
+- `--out`'s ending is compared with the input before that's parsed, unless the input is empty or is a regular file that's given by name. If the disk fails meanwhile, the command exits with 3 and writes nothing.
 - A new list may have any number of moves.
 - To keep the arithmetic exact, a length has at most six decimals, and a position is at most 10^18 steps from the start. A move limit has to allow one diagonal step.
 

@@ -28,6 +28,12 @@ This prints a summary, which is also at the end of the new list, as comments:
 
 It exits with 1 if the list is wrong or doesn't fit the hoop or a DST file, with 2 for a wrong option or a file that it can't read, and with 3 if it can't write the new list.
 
+### Keeping your original
+
+An `--out` that's the original is refused. A pipe doesn't say where it comes from, so if the design comes by standard input or any other pipe, a readable regular file that ends with all the bytes that were read is taken for the original, even if it's only a copy.
+
+**An original that's changed on its way through a pipe may still be replaced,** as in `sed s/Red/Blue/ in | stitchgrid -o in`. Nor can the command stop your shell's `>` or `>>` from writing to it.
+
 ### Starting from the hoop's center
 
 With `--center`, you don't move the needle by hand. The new list, as text or as DST, begins with one more jump, which puts the middle of what's sewn at the hoop's center. The commands after it are unchanged, and the summary says `Start the needle at the hoop's center`.
@@ -129,7 +135,7 @@ These hold for any design, size and machine.
 - The numbers that a DST file's colors get, and which other rows of jumps are read with a cut.
 - The summary's text, and its size, counts, thread, time and warnings.
 - The messages and exit codes.
-- That `--out` is saved whole or not at all, and doesn't replace an original that's given by name or by `< FILE`. It can't tell where a pipe comes from, or stop your shell's `>` or `>>` from writing to the original.
+- That `--out` is saved whole or not at all, and is refused if it's taken for the original.
 
 test/long_design.py also puts a million stitches through the built program. It checks the printed position of every stitch, lock, jump, cut and color change against exact fractions and a plain model of merging, along with the move limits and the summary's figures. That conversion takes under a second, and about 200 MB. It then checks the same design with `--center`.
 

@@ -78,24 +78,59 @@ spec fn Options.describe(self, limits: Limits) -> Bool {
     and limits.min_stitch == (@min_stitch else @step)
 }
 
+// Converting loses detail, so this fails if `out` may be the original.
 fn read_input(file: Path?, out: Path?) -> List<u8> {
-  if file is some(path) {
-    if io.stat(path) is some(original) { refuse_to_replace(original, out) }
-    return io.reader(path).read_all()
-  }
+  path = file else return read_standard_input(out)
+  found = io.stat(path)
+  if found is some(original) { refuse_same_file(original, out) }
+  input = io.reader(path).read_all()
 
-  redirected = io.open_stdin() else return io.read_stdin()
-  refuse_to_replace(redirected.stat(), out)
-  redirected.read_all()
+  // A pipe can have a name too, such as /dev/stdin.
+  if found?.kind != :file { refuse_same_ending(input, out) }
+  input
 }
 
-// Converting loses detail, so the original must never be replaced.
-fn refuse_to_replace(original: io.Stat, out: Path?) {
+fn read_standard_input(out: Path?) -> List<u8> {
+  input = if io.open_stdin() is some(redirected) {
+    refuse_same_file(redirected.stat(), out)
+    redirected.read_all()
+  } else {
+    io.read_stdin()
+  }
+
+  refuse_same_ending(input, out)
+  input
+}
+
+const replaces_original = Failure {
+  fault: :usage,
+  message: "--out would replace the original list",
+}
+
+fn refuse_same_file(original: io.Stat, out: Path?) {
   path = out else return
   found = io.stat(path) catch e { fail write_failure(e) }
-  if found is some(existing) and existing.is_same_file(original) {
-    fail Failure { fault: :usage, message: "--out would replace the original list" }
+  if found is some(existing) and existing.is_same_file(original) { fail replaces_original }
+}
+
+// A pipe doesn't say which file it comes from, and a script may have read that file's start itself.
+fn refuse_same_ending(input: [u8], out: Path?) {
+  path = out else return
+  if input.is_empty() { return }
+  is_original = file_ends_with(path, input) catch e {
+    // The input can't have come from a name that can't be read, but a failing disk proves nothing.
+    if e.reason is :missing | :denied | :invalid { return }
+    fail write_failure(e)
   }
+
+  if is_original { fail replaces_original }
+}
+
+fn file_ends_with(path: Path, ending: [u8]) -> Bool {
+  // Even opening a pipe or a device could disturb it.
+  found = io.stat(path) else return false
+  if found.kind is not :file or found.size < ending.size { return false }
+  io.open(path).read_exact(found.size - ending.size, ending.size) is some(tail) and tail == ending
 }
 
 fn parse_input(input: [u8]) -> StitchList {

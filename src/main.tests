@@ -1,8 +1,8 @@
 // These tests run the real main on a simulated computer.
 import file_details
 import server/scenarios {
-  CommandResult, check_all_or_nothing, check_concurrent, read_file, read_file_bytes, run_command,
-  start_command, write_file,
+  CommandResult, check_all_or_nothing, check_concurrent, main_host, read_file, read_file_bytes,
+  run_command, start_command, write_file,
 }
 import ./helpers { dst_file }
 
@@ -152,6 +152,14 @@ test "a copy is replaced if the original was named, or if it can't be read" with
     file_details.chmod("new", mode)
     expect run_command("{operand} {machine_options} -o new", input: leaf).exit_code == 0
     expect read_file("new") == converted_leaf
+  })
+}
+
+test "a failing disk doesn't let an original be replaced" with scenarios {
+  with_tool(() => {
+    main_host().edit_disk(disk => { disk.failing_calls = [each(0..3)] })
+    expect run_command("{machine_options} -o leaf", input: leaf).exit_code == 3
+    expect read_file("leaf") == leaf
   })
 }
 

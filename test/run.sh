@@ -27,7 +27,18 @@ cat in | expect_original_kept -o in
 cat in | expect_original_kept -o link
 cat in | expect_original_kept /dev/stdin -o in
 cat in | expect_original_kept /dev/fd/3 -o in 3<&0 < /dev/null
+expect_original_kept -o in < original
 "$PROGRAM" $machine < in | diff new -
+
+# Looking for the original doesn't get in the way of an --out that's a stream.
+cat in | "$PROGRAM" $machine -o /dev/stdout | diff new -
+cp new twice
+cat in | "$PROGRAM" $machine -o /dev/stdout >> twice
+cat new new | diff twice -
+mkfifo pipe
+cat in | "$PROGRAM" $machine -o pipe &
+diff new pipe
+wait $!
 
 expect_not_written() {
   code=0
