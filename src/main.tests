@@ -479,6 +479,16 @@ test "a machine that DST can't describe is refused, by its option" with scenario
   })
 }
 
+test "a PES file isn't turned into text" with scenarios {
+  with_tool(() => {
+    write_file("Rose.PES", "#PES0001")
+    input = list_of("stitch 0 0, stitch 30 0, stitch 0 20")
+    expect run_command("{dst_options} -o Rose.PES", input: input)
+      == refusal(2, "--out ends in .pes, but only text and DST can be written")
+    expect read_file("Rose.PES") == "#PES0001"
+  })
+}
+
 test "DST's step and limits may be given in inches" with scenarios {
   with_tool(() => {
     expect run_command("leaf -o a.dst --step 1/254in --max-stitch 121/254in --hoop 4x4in").exit_code
