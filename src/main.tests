@@ -489,6 +489,36 @@ test "a PES file isn't turned into text" with scenarios {
   })
 }
 
+test "another machine's format is refused in any letter case, before anything is read" (
+  capitals: [Bool; 3],
+  exists: Bool,
+) with scenarios {
+  format = each("pes", "pec", "jef", "sew", "exp", "hus", "vip", "vp3", "xxx")
+  var out: Text = each(".", "rose.", "rose.dst.")
+  for at, is_capital in capitals {
+    out.add(if is_capital { format[at..=at].upper_ascii() } else { format[at..=at] })
+  }
+
+  with_tool(() => {
+    if exists { write_file(out, "an older file") }
+    before = read_file(out)
+    for file in ["leaf", "missing"] {
+      expect run_command("{file} {machine_options} -o {out}")
+        == refusal(2, "--out ends in .{format}, but only text and DST can be written")
+    }
+
+    expect read_file(out) == before
+  })
+}
+
+test "a name that only looks like another format's gets text" with scenarios {
+  out = each("pes", "grapes", "rose.pest", "rose.pes.txt")
+  with_tool(() => {
+    expect run_command("leaf {machine_options} -o {out}").exit_code == 0
+    expect read_file(out) == converted_leaf
+  })
+}
+
 test "DST's step and limits may be given in inches" with scenarios {
   with_tool(() => {
     expect run_command("leaf -o a.dst --step 1/254in --max-stitch 121/254in --hoop 4x4in").exit_code
