@@ -21,6 +21,7 @@ This prints a summary, which is also at the end of the new list, as comments:
 
 - Write a length as `0.1mm`, `3.5in` or `1/6mm`. `--step`, `--max-stitch` and `--hoop` are required.
 - `--width` or `--height` sets the finished size, and the design keeps its proportions. With both, it fits within them. With neither, it keeps the size that its `step` line gives it.
+- Only text and DST can be written. An `--out` that ends in `.pes`, `.pec`, `.jef`, `.sew`, `.exp`, `.hus`, `.vip`, `.vp3` or `.xxx`, in any letter case, is refused before anything is read.
 - `--center` lets you start with the needle at the hoop's center, as described below.
 - `--speed`, `--cut-time` and `--color-time` adjust the sewing time. `--help` has the defaults.
 - Thread lengths are for top thread lying on the fabric. Allow more for the fabric's thickness, tails and the bobbin.
@@ -131,7 +132,7 @@ These hold for any design, size and machine.
 ## What's only tested
 
 - Reading and writing the list's text, and reading lengths and options.
-- Which `--out` names get DST, what the header's fields hold, and that the bytes which were made are the ones saved.
+- Which `--out` names get DST or are refused, what the header's fields hold, and that the bytes which were made are the ones saved.
 - The numbers that a DST file's colors get, and which other rows of jumps are read with a cut.
 - The summary's text, and its size, counts, thread, time and warnings.
 - The messages and exit codes.

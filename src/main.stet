@@ -70,6 +70,14 @@ fn Options.limits(self) -> Limits {
 // Returns none unless --out asks for a DST file.
 fn Options.dst_name(self) -> Text? { dst_writing.design_name((try @out).setting().exact_bytes()) }
 
+const other_formats = ["pes", "pec", "jef", "sew", "exp", "hus", "vip", "vp3", "xxx"]
+
+// Returns the machine format that --out asks for, if it's one that can't be written.
+fn Options.other_format(self) -> Text? {
+  (_, some(extension)) = (try @out).setting().exact_bytes().cut_last('.') else return none
+  other_formats.first_where(format => extension.equals_no_case_ascii(format))
+}
+
 spec fn Options.describe(self, limits: Limits) -> Bool {
   limits.step == @step
     and limits.hoop == @hoop
@@ -214,6 +222,11 @@ fn run(options: Options) {
   }
 
   claim if succeeds { write_output returned _ }
+
+  if options.other_format() is some(format) {
+    message = "--out ends in .{format}, but only text and DST can be written"
+    fail Failure { fault: :usage, message }
+  }
 
   dst_name = options.dst_name()
   if dst_name is not none {
