@@ -747,3 +747,38 @@ test "a lock after a jump is scaled and centered by its end alone" with scenario
   options = "--max-stitch 7mm --max-jump 4mm --width 5mm --center"
   expect_conversion(options, original, converted, summary)
 }
+
+test "a float gets a warning if it's over the longest stitch, and isn't cut" with scenarios {
+  commands = "stitch 0 0, jump 40 0, stitch 2 56, jump 70 0, stitch 0 1, stitch 1 0, cut, "
+    + "jump 60 0, stitch 60 0, stitch 0 30"
+  summary = """
+    Size: 23.30 x 8.70 mm
+    Start the needle at x -11.65 mm, y -4.35 mm from the hoop's center
+    6 stitches, 3 jumps, 1 cut, 0 color changes
+    Merged 0 tiny stitches, and added 0 moves to divide long ones
+    Sewing time: about 0:00:06 at 800 stitches a minute
+    Thread: 0.017 m
+      (no color)  0.017 m
+    Warning: 1 stitch under the shortest couldn't be merged
+    Warning: 1 float over the longest stitch may snag
+
+    """
+  expect_conversion("--max-stitch 7mm --min-stitch 0.3mm", commands, commands, summary)
+}
+
+test "a DST file's summary warns of floats, and then of rows of jumps" with scenarios {
+  satin = "stitch 0 0, jump 70 0, stitch 69 2, jump -70 0, stitch -69 2"
+  floats = "\nWarning: 2 floats over the longest stitch may snag\n"
+  (ending, last_warning) = each(
+    ("", ""),
+    (
+      ", jump 1 0, jump 1 0, jump 1 0, stitch 1 0",
+      "Warning: 1 row of jumps may make the machine cut the thread\n",
+    ),
+  )
+  with_tool(() => {
+    saved = run_command("{dst_options} -o satin.dst", input: list_of(satin + ending))
+    expect saved.exit_code == 0 and saved.stdout == ""
+    expect saved.stderr.ends_with(floats + last_warning)
+  })
+}
