@@ -77,6 +77,30 @@ fn span_in_mm(coordinates: [Int]) -> Text {
   (F64(sorted[sorted.size - 1] - sorted[0]) / 10.0).to_fixed(2)
 }
 
+test "each length of thread that's left over the longest stitch is counted" (
+  first: ShortThread,
+  second: ShortThread,
+) {
+  var floats = 0
+  for visits in [first, second] {
+    for at in 1..visits.size {
+      ((from_x, from_y), (x, y)) = (visits[at - 1].hole, visits[at].hole)
+      is_long = (Int(x) - from_x).pow(2) + (Int(y) - from_y).pow(2) > 50 * 50
+
+      // With no jump on the way, dividing sews the thread down.
+      if is_long and not visits[at].detour.is_empty() { floats += 1 }
+    }
+  }
+
+  expected: Text? = match floats {
+    0 => none
+    1 => "Warning: 1 float over the longest stitch may snag"
+    else => "Warning: {floats} floats over the longest stitch may snag"
+  }
+
+  expect summary(visiting([first, second])).first_where(line => line.contains("float")) == expected
+}
+
 test "the hoop's center may lie between two steps" {
   expect summary("stitch 50 0")
     .has("Start the needle at x -0.25 mm, y 0.00 mm from the hoop's center")
@@ -193,6 +217,19 @@ test "a lock is only left out of that warning if it's its thread's first move" {
   expect not summary("{start}lock 1 0, stitch 99 0").any(line => line.starts_with("Warning"))
   expect summary("{start}stitch 100 0, {each("", "jump 100 0, ")}lock 1 0").last()
     == "Warning: 1 locking stitch shrank to no length, and may not hold"
+}
+
+test "the warning of floats follows the others, and covers locks" {
+  expect summary("lock 0 0, lock 1 0, stitch 10 0, jump 500 0, lock 0 10").last_items(3) == [
+    "Warning: 1 stitch under the shortest couldn't be merged",
+    "Warning: 1 locking stitch shrank to no length, and may not hold",
+    "Warning: 1 float over the longest stitch may snag",
+  ]
+}
+
+test "a float gets no warning at just the longest stitch, or between threads" {
+  between = each("jump 300 400", "jump 900 0, cut", "color Red, jump 900 0")
+  expect not summary("lock 0 0, {between}, lock 0 0").any(line => line.starts_with("Warning"))
 }
 
 test "a row of three or more jumps only counts between two holes of one thread" {

@@ -174,7 +174,7 @@ def check_summary(summary, converted, merged, added):
     time = Fraction(60 * (stitches + jumps), 800) + 5 * cuts + 30 * changes
     assert abs(3600 * hours + 60 * minutes + seconds - time) <= Fraction(1, 2)
 
-    meters, hole = Counter(), None
+    meters, hole, floats, longest = Counter(), None, 0, float(LIMITS["stitch"] / STEP)
     for c in converted:
         if c.kind.startswith("color "):
             color, hole = c.kind[len("color "):], None
@@ -183,9 +183,11 @@ def check_summary(summary, converted, merged, added):
         elif c.kind in SEWN:
             steps = math.dist(hole, (c.x, c.y)) if hole else 0
             meters[color] += steps * STEP.numerator / STEP.denominator / 1000
+            floats += steps > longest
             hole = (c.x, c.y)
     for label, length in [("Thread:", sum(meters.values())), *meters.items()]:
         assert abs(numbers(f" *{label} +N m")[0] - length) < 0.00051, label
+    assert numbers("Warning: N floats over the longest stitch may snag") == [floats]
 
 
 def check_centered(text, converted):
