@@ -33,10 +33,11 @@ A *thread* is the stitches and locks between one cut or color change and the nex
 - Every jump is kept, even `jump 0 0`, in a DST file too.
 - The longest stitch wins over the shortest, so dividing can leave short pieces if the two are close. The summary warns of them.
 - The warning of short stitches measures each plain stitch from its thread's last hole, even across jumps. The first one in the list, or after a cut or a color change, has no last hole.
+- The warning of floats counts the pairs of successive holes of one thread, in the new list, that are farther apart than the longest stitch. It follows the warnings of short stitches and of locks. A row of jumps that a machine may take for a cut still counts.
 - An added stitch is within half a step, on each axis, of the line between its move's rounded ends.
 - Travel is written whole if it's within the longest stitch. Longer travel is divided under the smaller of the longest stitch and the longest jump, into jumps and one last piece of its own kind. The summary counts those as jumps, and as added moves.
 - Any other long lock is divided into plain stitches and one last lock.
-- A lock that rounds to no length is written as `lock 0 0`, and the summary warns that it may not hold. There's no warning for a lock that's its thread's first move, which is only travel.
+- A lock that rounds to no length is written as `lock 0 0`, and the summary warns that it may not hold. There's no warning for a lock that's its thread's first move, but there is for any other that follows a jump.
 - A thread's first stitch or lock uses no thread, and a color that has no other is listed with 0.000 m.
 - Thread is measured straight from each hole to the next of its thread, whichever way the jumps between them go. Colors with exactly the same name are added together.
 - A jump takes as long as a stitch. A `color` line takes no time before the first stitch, and after it counts as a change even if the name is the same.

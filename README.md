@@ -62,6 +62,7 @@ A *thread* is the stitches and locks between one cut or color change and the nex
 - A thread with any `lock` is taken to have all of its ties marked. So if you mark its tie-in, mark its tie-off too.
 - A thread's first stitch or lock is *travel*, and so is any that directly follows a jump. The needle only goes in at its end. If it's over the longest stitch, jumps lead up to its last piece.
 - The size spans just the holes. Thread is measured straight from each hole to the next of its thread.
+- Thread that isn't cut lies loose across a jump. The summary warns of each such *float* that's over the longest stitch, since it may snag.
 
 ## DST files
 

@@ -364,6 +364,7 @@ test "travel is only divided if it's too long for a stitch, and then fits both l
     Sewing time: about 0:00:06 at 800 stitches a minute
     Thread: 0.017 m
       (no color)  0.017 m
+    Warning: 1 float over the longest stitch may snag
 
     """
   expect_conversion("--max-stitch 7mm --max-jump 3mm", original, converted, summary)
@@ -555,6 +556,7 @@ test "a jump that's divided in three gets a warning, and reads back with a cut" 
     Sewing time: about 0:00:06 at 800 stitches a minute
     Thread: 0.019 m
       1  0.019 m
+    Warning: 1 float over the longest stitch may snag
 
     """
   warning = "Warning: 1 row of jumps may make the machine cut the thread\n"

@@ -1,7 +1,7 @@
 // What the person at the machine needs to know about a converted design.
 import unicode
 import ./converting { Conversion }
-import ./designs { Command, Design, Point }
+import ./designs { Command, Design, Kind, Offset, Point }
 import ./dst_records { cut_jumps }
 import ./estimates { Counts, Pace }
 import ./hoops { fits_hoop }
@@ -92,19 +92,32 @@ fn warnings(original: Design, conversion: Conversion, machine: Machine) -> List<
     lines.push("Warning: {locks} shrank to no length, and may not hold")
   }
 
+  floats = long_float_count(conversion.design, machine)
+  if floats > 0 {
+    lines.push("Warning: {floats.with_noun("float")} over the longest stitch may snag")
+  }
+
   lines
 }
 
 // A stitch is measured from its thread's last hole, even across jumps. A lock is meant to be short.
 fn short_stitch_count(design: Design, machine: Machine) -> Int {
+  count_spans(design, (kind, span) => kind is :stitch and machine.is_tiny(span))
+}
+
+fn long_float_count(design: Design, machine: Machine) -> Int {
+  count_spans(design, (_, span) => span.length_squared() > machine.reach(:stitch))
+}
+
+// A span goes straight from one hole to the next of its thread. The Kind is the second hole's.
+fn count_spans(design: Design, is_counted: fn(Kind, Offset) -> Bool) -> Int {
   var count = 0, last_hole: Point? = none
   for at, command in design.commands {
     match command {
       :move(:jump, _) => {}
       :move(kind, _) => {
         hole = design.positions[at + 1]
-        is_short = last_hole is some(last) and machine.is_tiny(last.offset_to(hole))
-        if kind is :stitch and is_short { count += 1 }
+        if last_hole is some(last) and is_counted(kind, last.offset_to(hole)) { count += 1 }
         last_hole = hole
       }
       :cut | :color(_) => last_hole = none
@@ -114,7 +127,7 @@ fn short_stitch_count(design: Design, machine: Machine) -> Int {
   count
 }
 
-// A lock that starts its thread is only travel, so its length doesn't help it hold.
+// A lock that starts its thread has no hole behind it, so its length doesn't help it hold.
 fn collapsed_lock_count(original: Design, conversion: Conversion) -> Int {
   var count = 0
   for at, command in original.commands {

@@ -1,4 +1,3 @@
-import ./designs { Kind }
 import ./helpers { design_of, length, usual_limits }
 import ./lengths { Hoop }
 import ./machines { Limits }
