@@ -784,3 +784,18 @@ test "a DST file's summary warns of floats, and then of rows of jumps" with scen
     expect saved.stderr.ends_with(floats + last_warning)
   })
 }
+
+test "a second color is a change, even before anything is sewn" with scenarios {
+  commands = "color A, color B, stitch 0 0, stitch 30 0"
+  summary = """
+    Size: 3.00 x 0.00 mm
+    Start the needle at x -1.50 mm, y 0.00 mm from the hoop's center
+    2 stitches, 0 jumps, 0 cuts, 1 color change
+    Merged 0 tiny stitches, and added 0 moves to divide long ones
+    Sewing time: about 0:00:30 at 800 stitches a minute
+    Thread: 0.003 m
+      B  0.003 m
+
+    """
+  expect_conversion("--max-stitch 7mm", commands, commands, summary)
+}
