@@ -7,6 +7,7 @@ import ./dst_records {
   Action, Record, begins_with_records, cut_jumps, end_bytes, header_size, holds_records, max_steps,
   still_jump,
 }
+import ./estimates { Counts }
 import ./events {
   Event, Place, count_in_list, has_thread, is_kept, list_end, records_end, records_keep_events,
 }
@@ -78,6 +79,14 @@ pub fn encode(design: Design, name: Str) -> List<u8> {
     }
   }
 
+  // The file has as many color changes as the summary counts.
+  claim if succeeds {
+    any held: List<Record> {
+      holds_records(result, held)
+        and held.count(record => record.action is :change) == Counts.of(design).color_changes
+    }
+  }
+
   records = records_for(design.commands)
   var bytes = header(design, records, name).into_bytes()
   bytes.grow_to(header_size, ' ')
@@ -94,6 +103,7 @@ pub fn encode(design: Design, name: Str) -> List<u8> {
 
 fn records_for(commands: [Command]) -> List<Record> {
   claim records_keep_events(result, commands)
+  claim result.count(record => record.action is :change) == list_end(commands).changes
 
   var records = List<Record>(), is_threaded = false
   for at, command in commands {

@@ -1,5 +1,6 @@
 // Estimates the thread and the time that it takes to sew a design.
 import ./designs { Design, Point }
+import ./events { list_end }
 import ./lengths { Length }
 
 // Returns the millimeters of thread that lie on the fabric, for each color in the order of its
@@ -39,6 +40,8 @@ pub data Pace { speed: MovesPerMinute, cut_time: Duration, color_time: Duration 
 pub data Counts { stitches: Int = 0, jumps: Int = 0, cuts: Int = 0, color_changes: Int = 0 }
 
 pub fn Counts.of(design: Design) -> Counts {
+  claim result.color_changes == list_end(design.commands).changes
+
   var counts = Counts {}
   for command in design.commands {
     match command {

@@ -799,3 +799,21 @@ test "a second color is a change, even before anything is sewn" with scenarios {
     """
   expect_conversion("--max-stitch 7mm", commands, commands, summary)
 }
+
+table Opening | command: Str {
+  color       | "color A"
+  cut         | "cut"
+  jump        | "jump 1 0"
+  lock        | "lock 1 0"
+}
+
+test "the summary counts as many color changes as the DST file has" (opening: List<Opening>)
+    with scenarios {
+  input = list_of(opening.map(line => "{line.command}, ").join("") + "stitch 5 0")
+  with_tool(() => {
+    summary = run_command("{dst_options} {each("", "--center")} -o a.dst", input: input).stderr
+    file = read_file_bytes("a.dst") else panic("the file wasn't saved")
+    changes = file[512..].chunks(3).filter(record => record[2] == 0xC3).size
+    expect summary.contains(", {changes.with_noun("color change")}\n")
+  })
+}
