@@ -20,6 +20,8 @@ A *thread* is the stitches and locks between one cut or color change and the nex
 12. `--center` moves my design as a whole, and adds or removes no stitch.
 13. A hole is only ever added between two holes that have no jump, cut or color change between them.
 14. The finished size is that of my design's holes, wherever its jumps go.
+15. The summary counts as many color changes as the DST file has.
+16. No refusal writes anything.
 
 ## Other rules
 - A move's limit is on its length, and not on each axis.
@@ -40,7 +42,7 @@ A *thread* is the stitches and locks between one cut or color change and the nex
 - A lock that rounds to no length is written as `lock 0 0`, and the summary warns that it may not hold. There's no warning for a lock that's its thread's first move, but there is for any other that follows a jump.
 - A thread's first stitch or lock uses no thread, and a color that has no other is listed with 0.000 m.
 - Thread is measured straight from each hole to the next of its thread, whichever way the jumps between them go. Colors with exactly the same name are added together.
-- A jump takes as long as a stitch. A `color` line takes no time before the first stitch, and after it counts as a change even if the name is the same.
+- A jump takes as long as a stitch. Every `color` is a change, in the count and the sewing time, even if the name is the same. Only the list's first isn't, if it comes before anything is sewn.
 - The summary is also printed on standard error, unless the list itself is going to the terminal. The original's comments aren't copied.
 - Lines end with LF or CR LF. A list with any other break inside a line, such as a lone CR, a form feed or a Unicode line separator, is refused, since the commands after it could be taken for a comment or a color's name.
 - `--out`'s ending is compared with the input before that's parsed, unless the input is empty or is a regular file that's given by name. If the disk fails meanwhile, the command exits with 3 and writes nothing.

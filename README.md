@@ -114,6 +114,7 @@ These hold for any design, size and machine.
 **DST files** (src/dst_records.stet, src/dst_reading.stet, src/dst_writing.stet)
 - Records are written and read by the format's table of bits, and none that's written sets opposite bits.
 - A DST file puts the needle in exactly where the new list would, in the same order, and nowhere else. It has just the list's color changes, and all of its cuts, each in its place.
+- It has as many color changes as the summary's count gives for the same list.
 - Any file with valid records and an end can be read. Reading adds and loses no stitch or color change, and finds a cut at each three successive jumps of no length. So a file that you wrote reads back with all of those in their places, before it's converted again.
 - A machine is refused for DST only if its step isn't 0.1 mm or a move limit is over 12.1 mm, and otherwise each move fits one record. A design is refused for DST only if a number doesn't fit the header.
 
@@ -135,7 +136,7 @@ These hold for any design, size and machine.
 - Reading and writing the list's text, and reading lengths and options.
 - Which `--out` names get DST or are refused, what the header's fields hold, and that the bytes which were made are the ones saved.
 - The numbers that a DST file's colors get, and which other rows of jumps are read with a cut.
-- The summary's text, and its size, counts, thread, time and warnings.
+- The summary's text, and its size, counts, thread, time and warnings. Its count of color changes is proved as a number, but not that the right one is printed.
 - The messages and exit codes.
 - That `--out` is saved whole or not at all, and is refused if it's taken for the original.
 

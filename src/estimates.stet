@@ -1,6 +1,6 @@
 // Estimates the thread and the time that it takes to sew a design.
 import ./designs { Design, Point }
-import ./events { list_end }
+import ./events { has_thread, list_end }
 import ./lengths { Length }
 
 // Returns the millimeters of thread that lie on the fabric, for each color in the order of its
@@ -42,15 +42,20 @@ pub data Counts { stitches: Int = 0, jumps: Int = 0, cuts: Int = 0, color_change
 pub fn Counts.of(design: Design) -> Counts {
   claim result.color_changes == list_end(design.commands).changes
 
-  var counts = Counts {}
-  for command in design.commands {
+  var counts = Counts {}, has_color = false
+  for at, command in design.commands {
+    invariant (has_color or counts.stitches > 0) == has_thread(design.commands[..at])
+    invariant counts.color_changes == list_end(design.commands[..at]).changes
+
     match command {
       :move(:jump, _) => counts.jumps += 1
       :move(:stitch | :lock, _) => counts.stitches += 1
       :cut => counts.cuts += 1
-
-      // The first color is threaded before the machine starts.
-      :color(_) => if counts.stitches > 0 { counts.color_changes += 1 }
+      :color(_) => {
+        // The first color is threaded before the machine starts.
+        if has_color or counts.stitches > 0 { counts.color_changes += 1 }
+        has_color = true
+      }
     }
   }
 
