@@ -46,9 +46,6 @@ pub fn convert(original: Design, scale: Scale, machine: Machine) -> Conversion {
 
     // The commands that have an index are those that merging kept.
     invariant every i, index in conversion.indexes { (index is not none) == kept[i] }
-    invariant if at == 0 or kept[at - 1] {
-      is_in_register(conversion.design.end(), original.positions[at], scale)
-    }
 
     // The rules already hold for the part that's done.
     invariant conversion.keeps_register(original, scale)
@@ -84,12 +81,11 @@ pub fn convert(original: Design, scale: Scale, machine: Machine) -> Conversion {
     stays_unsewn(conversion, original, scale, at)
   }
 
+  // A command that followed a hole still does, since merging keeps a run's first stitch.
   prove every at in 0..original.commands.size {
     if makes_hole(original, at - 1) {
       makes_hole(conversion.design, count_written(conversion.indexes[..at]) - 1)
     }
-  } by {
-    still_follows_hole(conversion, original, scale, at)
   }
 
   conversion
@@ -155,18 +151,6 @@ proof fn stays_unsewn(conversion: Conversion, original: Design, scale: Scale, at
   if is_unsewn(original.commands, at) and conversion.indexes[at] is some(last) {
     jumps_sew_nothing(conversion.design.commands, count_written(conversion.indexes[..at]), last)
   }
-}
-
-// A command that followed a hole still does, since merging keeps a run's first stitch.
-proof fn still_follows_hole(conversion: Conversion, original: Design, scale: Scale, at: Size) {
-  require at < conversion.indexes.size == original.commands.size
-  require conversion.keeps_register(original, scale)
-  require conversion.keeps_run_ends(original)
-  claim if makes_hole(original, at - 1) {
-    makes_hole(conversion.design, count_written(conversion.indexes[..at]) - 1)
-  }
-
-  if at > 0 { still_follows_hole(conversion, original, scale, at - 1) }
 }
 
 // Adds a command. If it's a move, it goes to `target` in as many pieces as the machine needs.

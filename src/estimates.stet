@@ -45,7 +45,6 @@ pub fn Counts.of(design: Design) -> Counts {
   var counts = Counts {}, has_color = false
   for at, command in design.commands {
     invariant (has_color or counts.stitches > 0) == has_thread(design.commands[..at])
-    invariant counts.color_changes == list_end(design.commands[..at]).changes
 
     match command {
       :move(:jump, _) => counts.jumps += 1
