@@ -78,7 +78,7 @@ Keep your text list, since a DST file doesn't have:
 
 - **Color names.** It only says when to change. The colors read back as 1, 2, 3 and so on, so one that's used twice gets two thread lengths.
 - **Which stitches are locks.** They're all sewn, but read back as plain stitches. If you convert that file, a tie can be merged unless it's in its thread's first five or last five stitches.
-- **The difference between a cut and a row of jumps.** A cut is written as three jumps of no length, and a machine may cut at any three jumps in a row. The summary warns of such rows inside a thread. Dividing a long jump can make one, so give your machine's real `--max-jump`. Such a row reads back with a cut if it directly follows a stitch, and three `jump 0 0` read back as a cut anywhere.
+- **The difference between a cut and a row of jumps.** A cut is written as three jumps of no length, and a machine may cut at any three jumps in a row. The summary warns of such rows inside a thread. Dividing a long jump, or a long stitch that follows a jump, can make one, so give your machine's real `--max-jump`. Such a row reads back with a cut if it directly follows a stitch, and three `jump 0 0` read back as a cut anywhere.
 - **The summary,** which only goes to standard error. Note where it says to start the needle, or use `--center`.
 
 ## What's proved

@@ -43,3 +43,6 @@ As above, the tickets or README.md allow these, I saw each happen, and the worst
 11. **One stray hole sets the size and the center.** Take `stitch 0 0`, `cut`, `jump 300 0`, and then the square `stitch 0 0, 50 0, 0 50, -50 0, 0 -50`. At `--width 10mm --center`, the square is 1.4 mm wide and 4.3 mm off center. A DST file that opens with a stitch record of no length, before its jumps, shrinks in the same way. Should a thread of only one stitch get a warning?
 12. **Converting a new list again can remove a tie that was kept the first time,** even with the same options. With `--min-stitch 0.3mm`, `stitch 0 0, 400 0, 2 0, -2 0, 2 0` and six `stitch 0 30` keep their three short stitches. But dividing pushes those out of the first five, so a second conversion merges them, with no warning. This is a third way into 1. Should README.md say to always convert from the original?
 13. **An `--out` that's named for another machine format gets text.** `-o rose.pes` exits with 0, and replaces any rose.pes with a text list. Should names such as `.pes`, `.jef` and `.exp` be refused?
+
+## The owner's decisions
+2, 6, 9, 10 and 13 have been changed, and README.md and NOTES.md give today's rules. The rest stay as built.
