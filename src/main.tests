@@ -807,11 +807,15 @@ table Opening | command: Str {
   lock        | "lock 1 0"
 }
 
-test "the summary counts as many color changes as the DST file has" (opening: List<Opening>)
+// A longer one could have more color changes than a DST file holds.
+type Openings = List<Opening> where it.size <= 999
+
+test "the summary counts as many color changes as the DST file has" (opening: Openings)
     with scenarios {
   input = list_of(opening.map(line => "{line.command}, ").join("") + "stitch 5 0")
+  options = "--step 0.1mm --max-stitch 7mm --hoop 300x300mm {each("", "--center")}"
   with_tool(() => {
-    summary = run_command("{dst_options} {each("", "--center")} -o a.dst", input: input).stderr
+    summary = run_command("{options} -o a.dst", input: input).stderr
     file = read_file_bytes("a.dst") else panic("the file wasn't saved")
     changes = file[512..].chunks(3).filter(record => record[2] == 0xC3).size
     expect summary.contains(", {changes.with_noun("color change")}\n")

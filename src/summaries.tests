@@ -2,11 +2,12 @@ import ./helpers { design_of, length, usual_limits }
 import ./lengths { Hoop }
 import ./machines { Limits }
 
+const tenth = scaling.Scale { numerator: 1, denominator: 10 }
+
 fn summary(text: Str) -> List<Text> {
   original = design_of(text)
   machine = Machine(usual_limits())
-  conversion =
-    converting.convert(original, scaling.Scale { numerator: 1, denominator: 10 }, machine)
+  conversion = converting.convert(original, tenth, machine)
   summarize(original, conversion, none, machine, Pace { speed: 60, cut_time: 5s, color_time: 1m })
 }
 
@@ -53,21 +54,23 @@ test "the size and the thread are those of the holes, wherever the jumps go" (
   first: ShortThread,
   second: ShortThread,
 ) {
-  var xs = List<Int>(), ys = List<Int>(), mm = 0.0
-  for visits in [first, second] {
-    for at, visit in visits {
-      (x, y) = visit.hole
-      if at > 0 {
-        mm += F64(x - xs[xs.size - 1]).hypot(F64(y - ys[ys.size - 1])) * 0.1
-      }
+  text = visiting([first, second])
+  lines = summary(text)
+  xs: List<Int> = (first + second).map(visit => Int(visit.hole.0))
+  ys: List<Int> = (first + second).map(visit => Int(visit.hole.1))
+  expect lines[0] == "Size: {span_in_mm(xs)} x {span_in_mm(ys)} mm"
 
-      xs.push(x)
-      ys.push(y)
-    }
+  // The thread also goes through the holes that dividing adds, which are rounded off its line.
+  design = converting.convert(design_of(text), tenth, Machine(usual_limits())).design
+  var mm = 0.0, last: Point? = none
+  for at, command in design.commands {
+    if command is :cut { last = none }
+    if not command.is_sewn() { continue }
+    hole = design.positions[at + 1]
+    if last is some(from) { mm += F64(hole.x - from.x).hypot(F64(hole.y - from.y)) * 0.1 }
+    last = hole
   }
 
-  lines = summary(visiting([first, second]))
-  expect lines[0] == "Size: {span_in_mm(xs)} x {span_in_mm(ys)} mm"
   expect lines[5] == "Thread: {(mm / 1000.0).to_fixed(3)} m"
 }
 
