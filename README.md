@@ -31,7 +31,7 @@ It exits with 1 if the list is wrong or doesn't fit the hoop or a DST file, with
 
 ### Keeping your original
 
-An `--out` that's the original is refused. A pipe doesn't say where it comes from, so if the design comes by standard input or any other pipe, a readable regular file that ends with all the bytes that were read is taken for the original, even if it's only a copy.
+An `--out` that's the original is refused. If the design comes by standard input or through a pipe, so is any readable regular file that ends with all the bytes that were read, even if it's only a copy.
 
 **An original that's changed on its way through a pipe may still be replaced,** as in `sed s/Red/Blue/ in | stitchgrid -o in`. Nor can the command stop your shell's `>` or `>>` from writing to it.
 
