@@ -821,3 +821,124 @@ test "the summary counts as many color changes as the DST file has" (opening: Op
     expect summary.contains(", {changes.with_noun("color change")}\n")
   })
 }
+
+test "a list with comments and CR LF is sized by both sides, and a color is added up"
+    with scenarios {
+  input = "# A frame\r\n\r\ncolor Gold\r\nlock 0 0\r\nstitch 40 0\r\ncut\r\ncolor Navy blue\r\n"
+    + "stitch 0 30\r\nstitch -40 0\r\ncut\r\ncolor Gold\r\nstitch 0 -10\r\nstitch 0 -20\r\n"
+  converted = "color Gold, lock 0 0, stitch 26 0, stitch 25 0, cut, color Navy blue, stitch 0 38, "
+    + "stitch -25 0, stitch -26 0, cut, color Gold, stitch 0 -13, stitch 0 -25"
+  summary = """
+    Size: 8.50 x 6.33 mm
+    Start the needle at x -4.25 mm, y -3.17 mm from the hoop's center
+    8 stitches, 0 jumps, 2 cuts, 2 color changes
+    Merged 0 tiny stitches, and added 2 moves to divide long ones
+    Sewing time: about 0:01:11 at 800 stitches a minute
+    Thread: 0.021 m
+      Gold       0.013 m
+      Navy blue  0.009 m
+
+    """
+  options = "--step 1/6mm --max-stitch 7mm --hoop 4x4in --width 1in --height 0.25in"
+  with_tool(() => {
+    expect run_command(options, input: input) == printed_list(converted, summary, step: "1/6mm")
+  })
+}
+
+test "the sewing time adds up the stitches, a cut and a color change" with scenarios {
+  commands = "color Red, stitch 0 0, stitch 30 0, cut, color Blue, stitch 0 20, stitch -30 0"
+  summary = """
+    Size: 3.00 x 2.00 mm
+    Start the needle at x -1.50 mm, y -1.00 mm from the hoop's center
+    4 stitches, 0 jumps, 1 cut, 1 color change
+    Merged 0 tiny stitches, and added 0 moves to divide long ones
+    Sewing time: about 0:02:14 at 60 stitches a minute
+    Thread: 0.006 m
+      Red   0.003 m
+      Blue  0.003 m
+
+    """
+  pace = "--speed 60 --cut-time 10s --color-time 2m"
+  expect_conversion("--max-stitch 7mm {pace}", commands, commands, summary)
+}
+
+test "the start is printed as a fraction if the design fills its hoop" with scenarios {
+  commands = "jump -1 0, stitch 0 0, stitch 30 0, stitch 30 10"
+  summary = """
+    Size: 10.00 x 1.67 mm
+    Start the needle at x -29/6 mm, y -0.83 mm from the hoop's center
+    3 stitches, 1 jump, 0 cuts, 0 color changes
+    Merged 0 tiny stitches, and added 0 moves to divide long ones
+    Sewing time: about 0:00:00 at 800 stitches a minute
+    Thread: 0.010 m
+      (no color)  0.010 m
+
+    """
+  input = list_of(commands, step: "1/6mm")
+  with_tool(() => {
+    expect run_command("--step 1/6mm --max-stitch 7mm --hoop 10x10mm", input: input)
+      == printed_list(commands, summary, step: "1/6mm")
+  })
+}
+
+test "a centered design gets the warnings of short stitches, locks and floats" with scenarios {
+  original = "lock 0 0, lock 1 0, stitch 9 0, jump 3000 0, lock 0 100, stitch 0 800"
+  converted = "jump -50 -15, ".repeat(3)
+    + "lock 0 0, lock 0 0, stitch 1 0, "
+    + "jump 60 0, ".repeat(5)
+    + "lock 0 10, stitch 0 40, stitch 0 40"
+  summary = """
+    Size: 30.10 x 9.00 mm
+    Start the needle at the hoop's center
+    6 stitches, 8 jumps, 0 cuts, 0 color changes
+    Merged 0 tiny stitches, and added 7 moves to divide long ones
+    Sewing time: about 0:00:01 at 800 stitches a minute
+    Thread: 0.038 m
+      (no color)  0.038 m
+    Warning: 1 stitch under the shortest couldn't be merged
+    Warning: 1 locking stitch shrank to no length, and may not hold
+    Warning: 1 float over the longest stitch may snag
+
+    """
+  input = list_of(original, step: "0.01mm")
+  with_tool(() => {
+    expect run_command("{dst_options} --min-stitch 0.3mm --center", input: input)
+      == printed_list(converted, summary)
+  })
+}
+
+test "a design that's one step too wide gets the same refusal with --center" with scenarios {
+  input = list_of("stitch 0 0, stitch 1001 20")
+  options = "{dst_options} {each("", "--center")}"
+  needs = "the design needs 100.10 x 2.00 mm with its start and its jumps"
+  with_tool(() => {
+    expect run_command(options, input: input)
+      == refusal(1, "{needs}, but the hoop is 100.00 x 100.00 mm")
+  })
+}
+
+test "a design that only fits off center prints no list" with scenarios {
+  input = list_of("jump 600 0, stitch 0 0, stitch 40 20")
+  needs = "with --center, the design needs 124.00 x 2.00 mm with its start and its jumps"
+  with_tool(() => {
+    expect run_command("{dst_options} --center", input: input)
+      == refusal(1, "{needs}, but the hoop is 100.00 x 100.00 mm")
+  })
+}
+
+test "a lone CR in a comment is refused, by its line" with scenarios {
+  mistake = "a line has to end with LF or CR LF, and not with CR alone or another break"
+  with_tool(() => {
+    expect run_command(dst_options, input: list_of("stitch 0 0, # Tie off\rlock 1 0, cut"))
+      == refusal(1, "line 3: {mistake}")
+  })
+}
+
+test "a name's last ending asks for DST, whose step is checked before anything is read"
+    with scenarios {
+  with_tool(() => {
+    expect run_command("missing -o a.pes.DST --step 0.2mm --max-stitch 13mm --hoop 100x100mm")
+      == refusal(2, "--step has to be 0.1mm for a DST file")
+    expect read_file_bytes("a.pes.DST") is none
+  })
+}
