@@ -14,13 +14,6 @@ import ./events {
 import ./lengths { Length }
 import ./machines { Limits, excess }
 
-// Returns a file's name without its folder or `.dst`, or none if it doesn't end in that.
-pub fn design_name(path: [u8]) -> Text? {
-  (folder, name) = path.cut_last('/')
-  (stem, extension) = (name else folder).cut_last('.')
-  if (try extension).equals_no_case_ascii("dst") { stem.utf8_lossy() } else { none }
-}
-
 pub table Unsuited | message: Str {
   other_step       | "--step has to be 0.1mm for a DST file"
   long_stitch      | "--max-stitch can be at most 12.1mm for a DST file"

@@ -23,13 +23,6 @@ test "only a first color that comes before anything is sewn writes nothing" {
   expect_records("{each("stitch", "lock")} 1 0, color A", "010003 0000c3")
 }
 
-test "a name that ends in .dst asks for DST, in any letter case" {
-  expect design_name("a.dst/Rose.dst.DsT") == "Rose.dst"
-  expect design_name(".dst") == ""
-  expect design_name(concat([[u8(0xE9)], "a.dst"])) == "\u{fffd}a"
-  expect design_name(each("dst", "a/dst", "a.dst/b", "a.dst.txt", "a.dsts", "a.")) is none
-}
-
 test "the label is 16 printable characters" {
   expect label("") == "                "
   expect label("A rose~\r\u{7f}é🌹.") == "A rose~____.    "

@@ -5,11 +5,12 @@ import ./centering
 import ./converting
 import ./designs { Design }
 import ./dst_reading
-import ./dst_writing { has_short_moves }
+import ./dst_writing
 import ./estimates { MovesPerMinute, Pace }
 import ./hoops { OutsideHoop }
 import ./lengths { Hoop, Length }
 import ./machines { Limits, Machine }
+import ./outputs { Format, NotWritten }
 import ./scaling { FinishedSize, Scale }
 import ./stitch_lists { StitchList }
 import ./summaries
@@ -54,7 +55,7 @@ table Fault | exit_code: u8 {
 data Failure { fault: Fault, message: Text }
 
 fn write_failure(cause: io.Error) -> Failure {
-  Failure { fault: :output, message: "couldn't write the new list: {cause}" }
+  Failure { fault: :output, message: NotWritten { cause }.message() }
 }
 
 fn Options.limits(self) -> Limits {
@@ -67,15 +68,9 @@ fn Options.limits(self) -> Limits {
   }
 }
 
-// Returns none unless --out asks for a DST file.
-fn Options.dst_name(self) -> Text? { dst_writing.design_name((try @out).setting().exact_bytes()) }
-
-const other_formats = ["pes", "pec", "jef", "sew", "exp", "hus", "vip", "vp3", "xxx"]
-
-// Returns the machine format that --out asks for, if it's one that can't be written.
-fn Options.other_format(self) -> Text? {
-  (_, some(extension)) = (try @out).setting().exact_bytes().cut_last('.') else return none
-  other_formats.first_where(format => extension.equals_no_case_ascii(format))
+fn Options.format(self) -> Format {
+  out = @out else return :text
+  Format.for_path(out.setting().exact_bytes())
 }
 
 spec fn Options.describe(self, limits: Limits) -> Bool {
@@ -161,37 +156,11 @@ fn parse_input(input: [u8]) -> StitchList {
   }
 }
 
-fn write_output(out: Path?, dst_name: Text?, list: StitchList, summary: [Text]) {
-  proved require if dst_name is not none { has_short_moves(list.design.commands) }
-  claim if succeeds { io.save_or_print returned _ }
-
-  // A DST file isn't touched until this design has been encoded, so a refusal writes nothing.
-  claim before io.save_or_print(_, _) {
-    dst_name is none or any dst_writing.encode(encoded, _) returned _ { encoded == list.design }
-  }
-
-  if dst_name is some(name) {
-    bytes = dst_writing.encode(list.design, name) catch e {
-      fail Failure { fault: :design, message: e.message() }
-    }
-
-    io.save_or_print(out, add => add(bytes))
-  } else {
-    io.save_or_print(out, add => {
-      add(list.text())
-      for line in summary { add("# {line}\n") }
-    })
-  }
-
-  // The warnings would go unseen if they were only at the end of a file.
-  if out is not none or not Terminal.is_terminal(:output) { io.print_error(summary.join("\n")) }
-}
-
 fn run(options: Options) {
   // The list that's written is the one that was read, converted at the size and for the machine
   // that the options give, and centered if they ask. So the claims on `convert` and `center` are
   // about what the user gets.
-  claim before write_output(_, _, written, _) {
+  claim before outputs.write(_, _, written, _) {
     any parse_input(_) returned read {
       any converting.convert(design, used_scale, used_machine) returned converted {
         asked = FinishedSize { width: options.width, height: options.height }
@@ -212,27 +181,18 @@ fn run(options: Options) {
     }
   }
 
-  claim before write_output(_, name, _, _) {
-    name is none or dst_writing.suits_dst(options.limits())
-  }
+  claim before outputs.write(_, used_format, _, _) { used_format.suits(options.limits()) }
 
   // All that was read is parsed, and the command only succeeds once it has written the list.
   claim before parse_input(parsed) {
     any read_input(_, _) returned bytes { parsed == bytes }
   }
 
-  claim if succeeds { write_output returned _ }
+  claim if succeeds { outputs.write returned _ }
 
-  if options.other_format() is some(format) {
-    message = "--out ends in .{format}, but only text and DST can be written"
-    fail Failure { fault: :usage, message }
-  }
-
-  dst_name = options.dst_name()
-  if dst_name is not none {
-    dst_writing.check_limits(options.limits()) catch e {
-      fail Failure { fault: :usage, message: e.message }
-    }
+  format = options.format() catch e { fail Failure { fault: :usage, message: e.message() } }
+  format.check_limits(options.limits()) catch e {
+    fail Failure { fault: :usage, message: e.message }
   }
 
   machine = Machine(options.limits()) catch e { fail Failure { fault: :usage, message: e.message } }
@@ -263,16 +223,16 @@ fn run(options: Options) {
   pace = Pace { speed: options.speed, cut_time: options.cut_time, color_time: options.color_time }
   var summary = summaries.summarize(original.design, conversion, centered, machine, pace)
   list = StitchList { step: options.step, design: centered else conversion.design }
-  if dst_name is not none and summaries.jump_row_warning(list.design.commands) is some(line) {
+  if format is :dst(_) and summaries.jump_row_warning(list.design.commands) is some(line) {
     summary.push(line)
   }
 
-  prove if dst_name is not none { has_short_moves(list.design.commands) } by {
-    dst_writing.moves_are_short(list.design.commands, machine.limits)
-  }
-
-  write_output(options.out?.path(), dst_name, list, summary) catch io.Error(e) {
-    fail write_failure(e)
+  proof outputs.moves_fit_format(list.design.commands, format, machine.limits)
+  outputs.write(options.out?.path(), format, list, summary) catch e {
+    match e {
+      dst_writing.TooLarge(number) => fail Failure { fault: :design, message: number.message() }
+      NotWritten(lost) => fail write_failure(lost.cause)
+    }
   }
 }
 
