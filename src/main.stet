@@ -10,6 +10,7 @@ import ./estimates { MovesPerMinute, Pace }
 import ./hoops { OutsideHoop }
 import ./lengths { Hoop, Length }
 import ./machines { Limits, Machine }
+import ./originals
 import ./outputs { Format, NotWritten }
 import ./scaling { FinishedSize, Scale }
 import ./stitch_lists { StitchList }
@@ -54,10 +55,6 @@ table Fault | exit_code: u8 {
 
 data Failure { fault: Fault, message: Text }
 
-fn write_failure(cause: io.Error) -> Failure {
-  Failure { fault: :output, message: NotWritten { cause }.message() }
-}
-
 fn Options.limits(self) -> Limits {
   Limits {
     step: @step,
@@ -79,61 +76,6 @@ spec fn Options.describe(self, limits: Limits) -> Bool {
     and limits.max_stitch == @max_stitch
     and limits.max_jump == (@max_jump else @max_stitch)
     and limits.min_stitch == (@min_stitch else @step)
-}
-
-// Converting loses detail, so this fails if `out` may be the original.
-fn read_input(file: Path?, out: Path?) -> List<u8> {
-  path = file else return read_standard_input(out)
-  found = io.stat(path)
-  if found is some(original) { refuse_same_file(original, out) }
-  input = io.reader(path).read_all()
-
-  // A pipe can have a name too, such as /dev/stdin.
-  if found?.kind != :file { refuse_same_ending(input, out) }
-  input
-}
-
-fn read_standard_input(out: Path?) -> List<u8> {
-  input = if io.open_stdin() is some(redirected) {
-    refuse_same_file(redirected.stat(), out)
-    redirected.read_all()
-  } else {
-    io.read_stdin()
-  }
-
-  refuse_same_ending(input, out)
-  input
-}
-
-const replaces_original = Failure {
-  fault: :usage,
-  message: "--out would replace the original list",
-}
-
-fn refuse_same_file(original: io.Stat, out: Path?) {
-  path = out else return
-  found = io.stat(path) catch e { fail write_failure(e) }
-  if found is some(existing) and existing.is_same_file(original) { fail replaces_original }
-}
-
-// A pipe doesn't say which file it comes from, and a script may have read that file's start itself.
-fn refuse_same_ending(input: [u8], out: Path?) {
-  path = out else return
-  if input.is_empty() { return }
-  is_original = file_ends_with(path, input) catch e {
-    // The input can't have come from a name that can't be read, but a failing disk proves nothing.
-    if e.reason is :missing | :denied | :invalid { return }
-    fail write_failure(e)
-  }
-
-  if is_original { fail replaces_original }
-}
-
-fn file_ends_with(path: Path, ending: [u8]) -> Bool {
-  // Even opening a pipe or a device could disturb it.
-  found = io.stat(path) else return false
-  if found.kind is not :file or found.size < ending.size { return false }
-  io.open(path).read_exact(found.size - ending.size, ending.size) is some(tail) and tail == ending
 }
 
 fn parse_input(input: [u8]) -> StitchList {
@@ -185,7 +127,7 @@ fn run(options: Options) {
 
   // All that was read is parsed, and the command only succeeds once it has written the list.
   claim before parse_input(parsed) {
-    any read_input(_, _) returned bytes { parsed == bytes }
+    any originals.read(_, _) returned bytes { parsed == bytes }
   }
 
   claim if succeeds { outputs.write returned _ }
@@ -196,8 +138,14 @@ fn run(options: Options) {
   }
 
   machine = Machine(options.limits()) catch e { fail Failure { fault: :usage, message: e.message } }
-  input = read_input(options.file?.path(), options.out?.path()) catch io.Error(e) {
-    fail Failure { fault: :usage, message: "{e}" }
+  input = originals.read(options.file?.path(), options.out?.path()) catch e {
+    match e {
+      io.Error(cause) => fail Failure { fault: :usage, message: "{cause}" }
+      originals.WouldBeReplaced(_) => {
+        fail Failure { fault: :usage, message: "--out would replace the original list" }
+      }
+      NotWritten(lost) => fail Failure { fault: :output, message: lost.message() }
+    }
   }
 
   original = parse_input(input)
@@ -231,7 +179,7 @@ fn run(options: Options) {
   outputs.write(options.out?.path(), format, list, summary) catch e {
     match e {
       dst_writing.TooLarge(number) => fail Failure { fault: :design, message: number.message() }
-      NotWritten(lost) => fail write_failure(lost.cause)
+      NotWritten(lost) => fail Failure { fault: :output, message: lost.message() }
     }
   }
 }
