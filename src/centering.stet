@@ -3,11 +3,9 @@ import ./bounds { Bounds, is_tight }
 import ./converting { keeps_move_limits }
 import ./designs { Coordinate, Design, Point, is_shifted, origin }
 import ./dividing { divide, is_between, is_division }
+import ./hoops { OutsideHoop, Room }
 import ./machines { Limits, Machine }
 import ./scaling { holes, holes_made, nearest, sewn_bounds }
-
-// The size, in machine steps, of the smallest hoop that would hold the centered design.
-pub data HoopNeeded { width: Int, height: Int }
 
 // Returns the design with a jump before it, which puts the middle of what's sewn at the start.
 pub fn center(design: Design, machine: Machine) -> Design {
@@ -45,7 +43,9 @@ fn check_room(path: [Point], start: Point, machine: Machine) {
   travel = Bounds.around(path)
   width = 2 * max(start.x + travel.high.x, -(start.x + travel.low.x))
   height = 2 * max(start.y + travel.high.y, -(start.y + travel.low.y))
-  if not machine.has_room(width, height) { fail HoopNeeded { width, height } }
+  if not machine.has_room(width, height) {
+    fail OutsideHoop { needed: Room { width, height }, is_centered: true }
+  }
 }
 
 fn jump_to(target: Point, machine: Machine) -> Design {

@@ -33,12 +33,18 @@ test "the design's start and its jumps may reach the hoop's edge, but not pass i
   (x, y) = each((1, 0), (-1, 0), (0, 1), (0, -1))
   form = each("jump MOVE, stitch 0 0", "stitch 0 0, jump MOVE")
   _ = centered(form.replace("MOVE", "{500 * x} {1000 * y}"))
-  expect centered(form.replace("MOVE", "{501 * x} {1001 * y}")) fails HoopNeeded { .. }
+  expect centered(form.replace("MOVE", "{501 * x} {1001 * y}")) fails OutsideHoop {
+    is_centered: true,
+    ..,
+  }
 }
 
 test "a design that fills the hoop with an odd number of steps is half a step too wide" {
   limits = Limits { ..usual_limits(), hoop: Hoop { width: length("3.1mm"), height: length("2mm") } }
-  expect centered("stitch 0 0, stitch 31 20", limits) fails HoopNeeded { width: 32, height: 20 }
+  expect centered("stitch 0 0, stitch 31 20", limits) fails OutsideHoop {
+    needed: some(Room { width: 32, height: 20 }),
+    is_centered: true,
+  }
 }
 
 test "the largest hoop and the smallest step don't overflow" {
@@ -48,7 +54,7 @@ test "the largest hoop and the smallest step don't overflow" {
   limits = Limits { step, max_stitch: side, max_jump: side, min_stitch: step, hoop }
   far = 1_000_000_000_000_000_000
   expect centered("stitch 0 0, stitch {far} 0", limits).starts_with("jump -{far / 2} 0, stitch 0 0")
-  expect centered("stitch {far} 0", limits) fails HoopNeeded { .. }
+  expect centered("stitch {far} 0", limits) fails OutsideHoop { is_centered: true, .. }
 }
 
 test "a design is centered as a whole, unless it would leave the hoop" (
@@ -73,7 +79,7 @@ test "a design is centered as a whole, unless it would leave the hoop" (
   hoop = Hoop { width: length("30.1mm"), height: length("40mm") }
   (design, machine) = (design_of(text), Machine(Limits { ..usual_limits(), hoop }))
   if moved.any(point => point.x.abs() > 150 or point.y.abs() > 200) {
-    expect center(design, machine) fails HoopNeeded { .. }
+    expect center(design, machine) fails OutsideHoop { is_centered: true, .. }
     return
   }
 

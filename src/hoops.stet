@@ -5,8 +5,22 @@ import ./lengths { Length }
 import ./machines { Limits, Machine, spans }
 import ./scaling { Scale, is_countable, is_in_register, is_rounded }
 
-// `travel` is in machine steps, and is none if there are too many to count.
-pub data OutsideHoop { travel: Bounds? }
+// A width and a height, in machine steps.
+pub data Room { width: Int, height: Int }
+
+// `needed` is the smallest hoop that would do, and is none if it has too many steps to count.
+pub data OutsideHoop { needed: Room?, is_centered: Bool = false }
+
+pub fn OutsideHoop.message(self, limits: Limits) -> Text {
+  needed = @needed else return "the design is far too large for the hoop"
+  subject = if @is_centered { "with --center, the design" } else { "the design" }
+
+  // The design is rounded up and the hoop down, so that a near miss doesn't look like a fit.
+  width = limits.step.format_mm(needed.width, :ceiling)
+  height = limits.step.format_mm(needed.height, :ceiling)
+  hoop = "{limits.hoop.width.format_mm(1, :floor)} x {limits.hoop.height.format_mm(1, :floor)} mm"
+  "{subject} needs {width} x {height} mm with its start and its jumps, but the hoop is {hoop}"
+}
 
 pub fn place_in_hoop(points: [Point], scale: Scale, machine: Machine) -> List<Point> {
   proved require points.size > 0 and points[0] == origin
@@ -33,11 +47,12 @@ pub fn place_in_hoop(points: [Point], scale: Scale, machine: Machine) -> List<Po
       spanned_is_countable(machine.limits.hoop.height, y.abs(), machine.limits.step)
     }
 
-    placed.push(scale.place(point) else fail OutsideHoop { travel: none })
+    placed.push(scale.place(point) else fail OutsideHoop { needed: none })
   }
 
-  travel = Bounds.around(placed)
-  if not machine.has_room(travel.width(), travel.height()) { fail OutsideHoop { travel } }
+  bounds = Bounds.around(placed)
+  needed = Room { width: bounds.width(), height: bounds.height() }
+  if not machine.has_room(needed.width, needed.height) { fail OutsideHoop { needed } }
   placed
 }
 

@@ -7,7 +7,6 @@ import ./designs { Design }
 import ./dst_reading
 import ./dst_writing
 import ./estimates { MovesPerMinute, Pace }
-import ./hoops { OutsideHoop }
 import ./lengths { Hoop, Length }
 import ./machines { Limits, Machine }
 import ./originals
@@ -155,16 +154,13 @@ fn run(options: Options) {
   }
 
   conversion = converting.convert(original.design, scale, machine) catch e {
-    fail Failure { fault: :design, message: hoop_message(e, machine.limits) }
+    fail Failure { fault: :design, message: e.message(machine.limits) }
   }
 
   var centered: Design? = none
   if options.center {
     centered = centering.center(conversion.design, machine) catch e {
-      fail Failure {
-        fault: :design,
-        message: "with --center, {room_message(e.width, e.height, machine.limits)}",
-      }
+      fail Failure { fault: :design, message: e.message(machine.limits) }
     }
   }
 
@@ -182,19 +178,6 @@ fn run(options: Options) {
       NotWritten(lost) => fail Failure { fault: :output, message: lost.message() }
     }
   }
-}
-
-fn hoop_message(outside: OutsideHoop, limits: Limits) -> Text {
-  travel = outside.travel else return "the design is far too large for the hoop"
-  room_message(travel.width(), travel.height(), limits)
-}
-
-fn room_message(steps_across: Int, steps_down: Int, limits: Limits) -> Text {
-  // The design is rounded up and the hoop down, so that a near miss doesn't look like a fit.
-  width = limits.step.format_mm(steps_across, :ceiling)
-  height = limits.step.format_mm(steps_down, :ceiling)
-  hoop = "{limits.hoop.width.format_mm(1, :floor)} x {limits.hoop.height.format_mm(1, :floor)} mm"
-  "the design needs {width} x {height} mm with its start and its jumps, but the hoop is {hoop}"
 }
 
 fn main() -> u8 {
