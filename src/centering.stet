@@ -7,19 +7,26 @@ import ./hoops { OutsideHoop, Room }
 import ./machines { Limits, Machine }
 import ./scaling { holes, holes_made, nearest, sewn_bounds }
 
+// The design's first `jump_pieces` commands are the jump that centers it.
+pub data Centered { design: Design, jump_pieces: Int }
+
 // Returns the design with a jump before it, which puts the middle of what's sewn at the start.
-pub fn center(design: Design, machine: Machine) -> Design {
+pub fn center(design: Design, machine: Machine) -> Centered {
   // A list with no stitches is refused when it's scaled.
   require design.commands.any(command => command.is_sewn())
   proved require keeps_move_limits(design.commands, machine.limits)
-  claim if succeeds { is_centered(result) }
-  claim if succeeds { is_moved_whole(result, design) }
+  claim if succeeds { is_centered(result.design) }
+  claim if succeeds { is_moved_whole(result.design, design) }
   claim if succeeds {
-    is_one_jump(result.positions[..=added_count(result, design)], machine)
+    result.jump_pieces == added_count(result.design, design)
+      and is_one_jump(result.design.positions[..=result.jump_pieces], machine)
   }
 
-  claim if succeeds { keeps_move_limits(result.commands, machine.limits) }
-  claim if succeeds { stays_in_hoop(result.positions, origin, machine.limits) }
+  claim if succeeds { keeps_move_limits(result.design.commands, machine.limits) }
+  claim if succeeds {
+    stays_in_hoop(result.design.positions, origin, machine.limits)
+  }
+
   claim succeeds == fits_when_centered(design, machine.limits)
 
   sewn = sewn_bounds(design) else panic("a design with no stitches can't be scaled")
@@ -27,10 +34,11 @@ pub fn center(design: Design, machine: Machine) -> Design {
   check_room(design.positions, start, machine)
 
   var centered = jump_to(start, machine)
+  jump_pieces = centered.commands.size
   centered.extend(design) catch _ { panic("a path that's inside a hoop is within reach") }
   proof holes_move(centered, design, centered.commands.size)
   proof middle_moves(holes(centered), holes(design), sewn, start)
-  centered
+  Centered { design: centered, jump_pieces }
 }
 
 // Returns the whole steps that take the middle of this range closest to 0.

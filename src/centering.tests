@@ -6,7 +6,9 @@ import ./stitch_lists
 
 // Takes and returns commands with commas between them.
 fn centered(text: Str, limits: Limits = usual_limits()) -> Text {
-  stitch_lists.format(center(design_of(text), Machine(limits)).commands).trim().replace("\n", ", ")
+  stitch_lists.format(center(design_of(text), Machine(limits)).design.commands)
+    .trim()
+    .replace("\n", ", ")
 }
 
 test "the jump comes first, and a half goes to the higher step" {
@@ -83,8 +85,7 @@ test "a design is centered as a whole, unless it would leave the hoop" (
     return
   }
 
-  found = center(design, machine)
-  added = found.commands.size - design.commands.size
+  Centered { design: found, jump_pieces: added } = center(design, machine)
   expect found.commands[added..] == design.commands and found.positions[added..] == moved
   for command in found.commands[..added] {
     expect command is :move(:jump, offset) and 0 < offset.length_squared() <= 121 * 121

@@ -3,7 +3,6 @@ import io
 import system
 import ./centering
 import ./converting
-import ./designs { Design }
 import ./dst_reading
 import ./dst_writing
 import ./estimates { MovesPerMinute, Pace }
@@ -11,6 +10,7 @@ import ./lengths { Hoop, Length }
 import ./machines { Limits, Machine }
 import ./originals
 import ./outputs { Format, NotWritten }
+import ./plans { Plan }
 import ./scaling { FinishedSize, Scale }
 import ./stitch_lists { StitchList }
 import ./summaries
@@ -113,7 +113,7 @@ fn run(options: Options) {
             any centering.center(moved, same_machine) returned with_jump {
               moved == converted.design
                 and same_machine == used_machine
-                and written.design == with_jump
+                and written.design == with_jump.design
             }
           } else {
             written.design == converted.design
@@ -153,24 +153,19 @@ fn run(options: Options) {
     fail Failure { fault: :design, message: e.message }
   }
 
-  conversion = converting.convert(original.design, scale, machine) catch e {
+  var plan = Plan(original.design, scale, machine) catch e {
     fail Failure { fault: :design, message: e.message(machine.limits) }
   }
 
-  var centered: Design? = none
   if options.center {
-    centered = centering.center(conversion.design, machine) catch e {
+    plan.center(machine) catch e {
       fail Failure { fault: :design, message: e.message(machine.limits) }
     }
   }
 
   pace = Pace { speed: options.speed, cut_time: options.cut_time, color_time: options.color_time }
-  var summary = summaries.summarize(original.design, conversion, centered, machine, pace)
-  list = StitchList { step: options.step, design: centered else conversion.design }
-  if format is :dst(_) and summaries.jump_row_warning(list.design.commands) is some(line) {
-    summary.push(line)
-  }
-
+  summary = summaries.summarize(plan, machine, pace, format)
+  list = StitchList { step: options.step, design: plan.design }
   proof outputs.moves_fit_format(list.design.commands, format, machine.limits)
   outputs.write(options.out?.path(), format, list, summary) catch e {
     match e {

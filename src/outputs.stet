@@ -34,6 +34,8 @@ pub fn Format.check_limits(self, limits: Limits) {
   if self is :dst(_) { dst_writing.check_limits(limits) }
 }
 
+pub fn Format.writes_cuts_as_jumps(self) -> Bool { self is :dst(_) }
+
 // A text list ends with its summary. A DST file has no place for one.
 fn Format.encode(self, list: StitchList, summary: [Text]) -> List<u8> {
   proved require @holds_moves(list.design.commands)

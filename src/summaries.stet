@@ -1,40 +1,28 @@
 // What the person at the machine needs to know about a converted design.
 import unicode
-import ./converting { Conversion }
 import ./designs { Command, Design, Kind, Offset, Point }
 import ./dst_records { cut_jumps }
 import ./estimates { Counts, Pace }
-import ./hoops { fits_hoop }
 import ./lengths { Length }
 import ./machines { Machine }
+import ./outputs { Format }
+import ./plans { Needle, Plan }
 import ./scaling
-import ./starts { Start }
-import ./threads { starts_thread }
 
-// With --center, `centered` is the converted design with its jump from the hoop's center.
-pub fn summarize(
-  original: Design,
-  conversion: Conversion,
-  centered: Design?,
-  machine: Machine,
-  pace: Pace,
-) -> List<Text> {
+pub fn summarize(plan: Plan, machine: Machine, pace: Pace, format: Format) -> List<Text> {
   // A list with no stitches is refused when it's scaled.
-  require conversion.design.commands.any(command => command.is_sewn())
-  proved require fits_hoop(conversion.design.positions, machine.limits)
+  require plan.design.commands.any(command => command.is_sewn())
 
-  design = conversion.design
   step = machine.limits.step
-  start = Start.centering(design.positions, machine.limits)
-  counts = Counts.of(centered else design)
+  counts = Counts.of(plan.design)
   lines: List<Text> = [
-    size_line(design, step),
-    if centered is none { start_line(start) } else { "Start the needle at the hoop's center" },
+    size_line(plan.design, step),
+    start_line(plan.needle),
     counts_line(counts),
-    changes_line(conversion, centered),
+    changes_line(plan),
     "Sewing time: about {clock_time(counts.sewing_time(pace))} at {pace.speed} stitches a minute",
   ]
-  lines + thread_lines(design, step) + warnings(original, conversion, machine)
+  lines + thread_lines(plan.design, step) + warnings(plan, machine, format)
 }
 
 fn size_line(design: Design, step: Length) -> Text {
@@ -42,8 +30,11 @@ fn size_line(design: Design, step: Length) -> Text {
   "Size: {step.format_mm(sewn.width())} x {step.format_mm(sewn.height())} mm"
 }
 
-fn start_line(start: Start) -> Text {
-  "Start the needle at x {start.x} mm, y {start.y} mm from the hoop's center"
+fn start_line(needle: Needle) -> Text {
+  match needle {
+    :moved_to(start) => "Start the needle at x {start.x} mm, y {start.y} mm from the hoop's center"
+    :at_hoop_center => "Start the needle at the hoop's center"
+  }
 }
 
 fn counts_line(counts: Counts) -> Text {
@@ -51,16 +42,9 @@ fn counts_line(counts: Counts) -> Text {
   "{moves}, {counts.cuts.with_noun("cut")}, {counts.color_changes.with_noun("color change")}"
 }
 
-fn changes_line(conversion: Conversion, centered: Design?) -> Text {
-  kept = conversion.indexes.count(index => index is not none)
-  merged = (conversion.indexes.size - kept).with_noun("tiny stitch", "tiny stitches")
-  var added = conversion.design.commands.size - kept
-  if centered is some(design) {
-    jump_pieces = design.commands.size - conversion.design.commands.size
-    if jump_pieces > 1 { added += jump_pieces - 1 }
-  }
-
-  "Merged {merged}, and added {added.with_noun("move")} to divide long ones"
+fn changes_line(plan: Plan) -> Text {
+  merged = plan.merged_stitches.with_noun("tiny stitch", "tiny stitches")
+  "Merged {merged}, and added {plan.added_moves.with_noun("move")} to divide long ones"
 }
 
 fn clock_time(time: Duration) -> Text {
@@ -77,24 +61,27 @@ fn thread_lines(design: Design, step: Length) -> List<Text> {
 
 fn meters(mm: F64) -> Text { "{(mm / 1000.0).to_fixed(3)} m" }
 
-fn warnings(original: Design, conversion: Conversion, machine: Machine) -> List<Text> {
+fn warnings(plan: Plan, machine: Machine, format: Format) -> List<Text> {
   var lines = List<Text>()
-  short = short_stitch_count(conversion.design, machine)
+  short = short_stitch_count(plan.design, machine)
   if short > 0 {
-    lines.push(
-      "Warning: {short.with_noun("stitch", "stitches")} under the shortest couldn't be merged"
-    )
+    stitches = short.with_noun("stitch", "stitches")
+    lines.push("Warning: {stitches} under the shortest couldn't be merged")
   }
 
-  collapsed = collapsed_lock_count(original, conversion)
-  if collapsed > 0 {
-    locks = collapsed.with_noun("locking stitch", "locking stitches")
+  if plan.collapsed_locks > 0 {
+    locks = plan.collapsed_locks.with_noun("locking stitch", "locking stitches")
     lines.push("Warning: {locks} shrank to no length, and may not hold")
   }
 
-  floats = long_float_count(conversion.design, machine)
+  floats = long_float_count(plan.design, machine)
   if floats > 0 {
     lines.push("Warning: {floats.with_noun("float")} over the longest stitch may snag")
+  }
+
+  rows = if format.writes_cuts_as_jumps() { jump_row_count(plan.design.commands) } else { 0 }
+  if rows > 0 {
+    lines.push("Warning: {rows.with_noun("row")} of jumps may make the machine cut the thread")
   }
 
   lines
@@ -125,27 +112,6 @@ fn count_spans(design: Design, is_counted: fn(Kind, Offset) -> Bool) -> Int {
   }
 
   count
-}
-
-// A lock that starts its thread has no hole behind it, so its length doesn't help it hold.
-fn collapsed_lock_count(original: Design, conversion: Conversion) -> Int {
-  var count = 0
-  for at, command in original.commands {
-    if command is :move(:lock, offset) and offset.length_squared() > 0 {
-      if starts_thread(original.commands, at) { continue }
-      index = conversion.indexes[at] else panic("a lock is never merged")
-      if conversion.design.commands[index].offset().length_squared() == 0 { count += 1 }
-    }
-  }
-
-  count
-}
-
-// This ends the summary of a DST file.
-pub fn jump_row_warning(commands: [Command]) -> Text? {
-  rows = jump_row_count(commands)
-  if rows == 0 { return none }
-  "Warning: {rows.with_noun("row")} of jumps may make the machine cut the thread"
 }
 
 // Counts the rows that a machine would take for a cut, between two stitches or locks of one thread.

@@ -3,12 +3,11 @@ import ./lengths { Hoop }
 import ./machines { Limits }
 
 const tenth = scaling.Scale { numerator: 1, denominator: 10 }
+const usual_pace = Pace { speed: 60, cut_time: 5s, color_time: 1m }
 
-fn summary(text: Str) -> List<Text> {
-  original = design_of(text)
+fn summary(text: Str, format: Format = :text) -> List<Text> {
   machine = Machine(usual_limits())
-  conversion = converting.convert(original, tenth, machine)
-  summarize(original, conversion, none, machine, Pace { speed: 60, cut_time: 5s, color_time: 1m })
+  summarize(Plan(design_of(text), tenth, machine), machine, usual_pace, format)
 }
 
 test "a summary has the size, the counts, the time and the thread" {
@@ -61,7 +60,7 @@ test "the size and the thread are those of the holes, wherever the jumps go" (
   expect lines[0] == "Size: {span_in_mm(xs)} x {span_in_mm(ys)} mm"
 
   // The thread also goes through the holes that dividing adds, which are rounded off its line.
-  design = converting.convert(design_of(text), tenth, Machine(usual_limits())).design
+  design = Plan(design_of(text), tenth, Machine(usual_limits())).design
   var mm = 0.0, last: Point? = none
   for at, command in design.commands {
     if command is :cut { last = none }
@@ -112,8 +111,8 @@ test "the hoop's center may lie between two steps" {
 fn start_for(design: Design, step: Length, hoop: Hoop) -> Text {
   longest = length("1000mm")
   machine = Machine(Limits { step, max_stitch: longest, max_jump: longest, min_stitch: step, hoop })
-  conversion = converting.convert(design, scaling.Scale { numerator: 1, denominator: 1 }, machine)
-  summarize(design, conversion, none, machine, Pace { speed: 60, cut_time: 5s, color_time: 1m })[1]
+  plan = Plan(design, scaling.Scale { numerator: 1, denominator: 1 }, machine)
+  summarize(plan, machine, usual_pace, :text)[1]
 }
 
 test "the start isn't rounded if that would put the needle outside the hoop" {
@@ -246,8 +245,8 @@ test "a row of three or more jumps only counts between two holes of one thread" 
 }
 
 test "the warning about rows of jumps says how many there are" {
-  design = design_of("lock 0 0" + ", jump 1 0, jump 1 0, jump 1 0, lock 0 0".repeat(2))
-  expect jump_row_warning(design.commands)
+  text = "lock 0 0" + ", jump 10 0, jump 10 0, jump 10 0, lock 0 0".repeat(2)
+  expect summary(text, :dst("")).last()
     == "Warning: 2 rows of jumps may make the machine cut the thread"
 }
 
