@@ -6,14 +6,15 @@ import ./converting
 import ./dst_reading
 import ./dst_writing
 import ./estimates { MovesPerMinute, Pace }
+import ./hoops
 import ./lengths { Hoop, Length }
 import ./machines { Limits, Machine }
 import ./originals
-import ./outputs { Format, NotWritten }
+import ./outputs { Format }
 import ./plans { Plan }
 import ./scaling { FinishedSize, Scale }
 import ./stitch_lists { StitchList }
-import ./summaries
+import ./summaries { summarize }
 
 // Converts a stitch list or a Tajima DST file for a machine with another step size.
 // Write a LENGTH as 0.1mm, 3.5in or 1/6mm.
@@ -46,14 +47,6 @@ Options is cli.Cli {
   hoop as "--hoop SIZE"
 }
 
-table Fault | exit_code: u8 {
-  design    | 1
-  usage     | 2
-  output    | 3
-}
-
-data Failure { fault: Fault, message: Text }
-
 fn Options.limits(self) -> Limits {
   Limits {
     step: @step,
@@ -62,6 +55,12 @@ fn Options.limits(self) -> Limits {
     min_stitch: @min_stitch else @step,
     hoop: @hoop,
   }
+}
+
+fn Options.finished_size(self) -> FinishedSize { FinishedSize { width: @width, height: @height } }
+
+fn Options.pace(self) -> Pace {
+  Pace { speed: @speed, cut_time: @cut_time, color_time: @color_time }
 }
 
 fn Options.format(self) -> Format {
@@ -86,15 +85,7 @@ fn parse_input(input: [u8]) -> StitchList {
     }
   }
 
-  if dst_reading.is_dst(input) {
-    return dst_reading.parse(input) catch e {
-      fail Failure { fault: :design, message: e.message() }
-    }
-  }
-
-  stitch_lists.parse(input) catch e {
-    fail Failure { fault: :design, message: "line {e.number}: {e.mistake.message}" }
-  }
+  if dst_reading.is_dst(input) { dst_reading.parse(input) } else { stitch_lists.parse(input) }
 }
 
 fn run(options: Options) {
@@ -131,54 +122,48 @@ fn run(options: Options) {
 
   claim if succeeds { outputs.write returned _ }
 
-  format = options.format() catch e { fail Failure { fault: :usage, message: e.message() } }
-  format.check_limits(options.limits()) catch e {
-    fail Failure { fault: :usage, message: e.message }
-  }
+  // The options are checked before anything is read.
+  format = options.format()
+  format.check_limits(options.limits())
+  machine = Machine(options.limits())
 
-  machine = Machine(options.limits()) catch e { fail Failure { fault: :usage, message: e.message } }
-  input = originals.read(options.file?.path(), options.out?.path()) catch e {
-    match e {
-      io.Error(cause) => fail Failure { fault: :usage, message: "{cause}" }
-      originals.WouldBeReplaced(_) => {
-        fail Failure { fault: :usage, message: "--out would replace the original list" }
-      }
-      NotWritten(lost) => fail Failure { fault: :output, message: lost.message() }
-    }
-  }
+  original = parse_input(originals.read(options.file?.path(), options.out?.path()))
+  scale = Scale.for_size(original, options.finished_size(), options.step)
+  var plan = Plan(original.design, scale, machine)
+  if options.center { plan.center(machine) }
 
-  original = parse_input(input)
-  size = FinishedSize { width: options.width, height: options.height }
-  scale = Scale.for_size(original, size, options.step) catch e {
-    fail Failure { fault: :design, message: e.message }
-  }
-
-  var plan = Plan(original.design, scale, machine) catch e {
-    fail Failure { fault: :design, message: e.message(machine.limits) }
-  }
-
-  if options.center {
-    plan.center(machine) catch e {
-      fail Failure { fault: :design, message: e.message(machine.limits) }
-    }
-  }
-
-  pace = Pace { speed: options.speed, cut_time: options.cut_time, color_time: options.color_time }
-  summary = summaries.summarize(plan, machine, pace, format)
+  summary = summarize(plan, machine, options.pace(), format)
   list = StitchList { step: options.step, design: plan.design }
   proof outputs.moves_fit_format(list.design.commands, format, machine.limits)
-  outputs.write(options.out?.path(), format, list, summary) catch e {
-    match e {
-      dst_writing.TooLarge(number) => fail Failure { fault: :design, message: number.message() }
-      NotWritten(lost) => fail Failure { fault: :output, message: lost.message() }
-    }
-  }
+  outputs.write(options.out?.path(), format, list, summary)
+}
+
+table Fault | exit_code: u8 {
+  design    | 1
+  usage     | 2
+  output    | 3
+}
+
+fn report(fault: Fault, message: Str) -> u8 {
+  io.report(fault.exit_code, "stitchgrid: {system.unquoted_line(message)}")
 }
 
 fn main() -> u8 {
   options = cli.read<Options>("stitchgrid") catch e { return cli.report(e) }
-  run(options) catch e {
-    return io.report(e.fault.exit_code, "stitchgrid: {system.unquoted_line(e.message)}")
+  run(options) catch failure {
+    return match failure {
+      outputs.OtherFormat(e) => report(:usage, e.message())
+      dst_writing.Unsuited(e) => report(:usage, e.message)
+      machines.Unusable(e) => report(:usage, e.message)
+      io.Error(unread) => report(:usage, "{unread}")
+      originals.WouldBeReplaced(e) => report(:usage, e.message())
+      dst_reading.BadFile(e) => report(:design, e.message())
+      stitch_lists.BadLine(e) => report(:design, e.message())
+      scaling.Unscalable(e) => report(:design, e.message)
+      hoops.OutsideHoop(e) => report(:design, e.message(options.limits()))
+      dst_writing.TooLarge(e) => report(:design, e.message())
+      outputs.NotWritten(e) => report(:output, e.message())
+    }
   }
 
   0

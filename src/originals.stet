@@ -4,7 +4,10 @@ import ./outputs { NotWritten }
 
 pub data WouldBeReplaced {}
 
-// Reads standard input if there's no `file`, and fails if `out` may be the original.
+pub fn WouldBeReplaced.message(self) -> Text { "--out would replace the original list" }
+
+// Reads standard input if there's no `file`, and fails if `out` may be the original. An io.Error
+// is always about the input.
 pub fn read(file: Path?, out: Path?) -> List<u8> {
   path = file else return read_standard_input(out)
   found = io.stat(path)

@@ -18,6 +18,8 @@ pub table Mistake | message: Str {
 
 pub data BadLine { number: Int, mistake: Mistake }
 
+pub fn BadLine.message(self) -> Text { "line {@number}: {@mistake.message}" }
+
 // CR, vertical tab, form feed, next line, line separator and paragraph separator.
 const other_line_breaks = ["\r", "\u{b}", "\u{c}", "\u{85}", "\u{2028}", "\u{2029}"]
 
