@@ -1,14 +1,10 @@
 import ./designs { Kind }
-import ./helpers { design_of, length, usual_limits }
+import ./helpers { commands_of, design_of, length, usual_limits }
 import ./lengths { Hoop, Length }
 import ./machines { Limits }
-import ./stitch_lists
 
-// Takes and returns commands with commas between them.
-fn centered(text: Str, limits: Limits = usual_limits()) -> Text {
-  stitch_lists.format(center(design_of(text), Machine(limits)).design.commands)
-    .trim()
-    .replace("\n", ", ")
+fn centered(commands: Str, limits: Limits = usual_limits()) -> Text {
+  commands_of(center(design_of(commands), Machine(limits)).design)
 }
 
 test "the jump comes first, and a half goes to the higher step" {

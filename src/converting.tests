@@ -1,15 +1,11 @@
-import ./helpers { design_of, length, usual_limits }
+import ./helpers { commands_of, design_of, length, usual_limits }
 import ./hoops { OutsideHoop }
 import ./lengths { Hoop }
-import ./stitch_lists
 
 const same_size = Scale { numerator: 1, denominator: 1 }
 
-// Takes and returns commands with commas between them.
-fn converted(text: Str, scale: Scale = same_size) -> Text {
-  design = design_of(text)
-  commands = convert(design, scale, Machine(usual_limits())).design.commands
-  stitch_lists.format(commands).trim().replace("\n", ", ")
+fn converted(commands: Str, scale: Scale = same_size) -> Text {
+  commands_of(convert(design_of(commands), scale, Machine(usual_limits())).design)
 }
 
 test "rounding doesn't build up" {

@@ -4,8 +4,17 @@ import ./lengths { Hoop, Length }
 import ./machines { Limits }
 import ./stitch_lists
 
-// Reads commands that have commas between them.
-pub fn design_of(text: Str) -> Design { stitch_lists.parse(text.replace(", ", "\n")).design }
+// Tests write a list on one line, as commands with commas between them. This returns its text.
+pub fn list_of(commands: Str, step: Str = "0.1mm") -> Text {
+  "step {step}\n{commands.replace(", ", "\n")}\n"
+}
+
+pub fn design_of(commands: Str) -> Design { stitch_lists.parse(list_of(commands)).design }
+
+// The reverse of design_of.
+pub fn commands_of(design: Design) -> Text {
+  stitch_lists.format(design.commands).lines().join(", ")
+}
 
 pub fn length(text: Str) -> Length { Length.read(text) else panic("{text} isn't a length") }
 

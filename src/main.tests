@@ -4,7 +4,7 @@ import server/scenarios {
   CommandResult, check_all_or_nothing, check_concurrent, main_host, read_file, read_file_bytes,
   run_command, start_command, write_file,
 }
-import ./helpers { dst_file }
+import ./helpers { dst_file, list_of }
 
 const leaf =
   "step 1/6mm\ncolor Green\nlock 3 0\nlock -3 0\nstitch 1 0\nstitch 59 0\nstitch 0 20\ncut\n"
@@ -34,7 +34,11 @@ const leaf_summary = """
 
 const converted_leaf = leaf_commands + leaf_summary.lines().map(line => "# {line}\n").join("")
 
-const machine_options = "--step 0.1mm --max-stitch 7mm --min-stitch 0.3mm --hoop 4x4in"
+// A later option takes the place of one of these.
+const required_options = "--step 0.1mm --max-stitch 7mm --hoop 100x100mm"
+
+// These give converted_leaf.
+const leaf_options = "--step 0.1mm --max-stitch 7mm --min-stitch 0.3mm --hoop 4x4in"
 
 fn with_tool(scene: fn()) {
   scenarios.run(main, autostart: false, files: [("leaf", leaf)], scene)
@@ -47,18 +51,18 @@ fn refusal(exit_code: u8, message: Str) -> CommandResult {
 test "a list is read from a file or from standard input" with scenarios {
   with_tool(() => {
     expected = CommandResult { stdout: converted_leaf, stderr: leaf_summary }
-    expect run_command("leaf {machine_options}") == expected
-    expect run_command(machine_options, input: leaf) == expected
-    expect run_command("- {machine_options}", input: leaf) == expected
+    expect run_command("leaf {leaf_options}") == expected
+    expect run_command(leaf_options, input: leaf) == expected
+    expect run_command("- {leaf_options}", input: leaf) == expected
   })
 }
 
 test "the finished size is in inches or millimeters" with scenarios {
   with_tool(() => {
-    in_inches = run_command("leaf {machine_options} --width 1in")
+    in_inches = run_command("leaf {leaf_options} --width 1in")
     expect in_inches.stdout.contains("stitch 62 0\nstitch 0 43\nstitch 0 42\ncut\n")
-    expect run_command("leaf {machine_options} --width 25.4mm") == in_inches
-    expect run_command("leaf {machine_options} --height 1/3in") == in_inches
+    expect run_command("leaf {leaf_options} --width 25.4mm") == in_inches
+    expect run_command("leaf {leaf_options} --height 1/3in") == in_inches
   })
 }
 
@@ -75,24 +79,24 @@ test "by default, jumps have the stitch's limit and only repeats are merged" wit
 test "the machine's pace sets the sewing time" with scenarios {
   with_tool(() => {
     pace = "--speed 60 --cut-time 10s --color-time 2m"
-    expect run_command("{machine_options} {pace}", input: "{leaf}color Red\n").stderr
+    expect run_command("{leaf_options} {pace}", input: "{leaf}color Red\n").stderr
       .contains("about 0:02:15 at 60 stitches a minute")
     for bad in ["--speed 0", "--cut-time=-1s"] {
-      expect run_command("leaf {machine_options} {bad}").exit_code == 2
+      expect run_command("leaf {leaf_options} {bad}").exit_code == 2
     }
   })
 }
 
 test "--out saves the list" with scenarios {
   with_tool(() => {
-    expect run_command("leaf {machine_options} -o new") == CommandResult { stderr: leaf_summary }
+    expect run_command("leaf {leaf_options} -o new") == CommandResult { stderr: leaf_summary }
     expect read_file("new") == converted_leaf
   })
 }
 
 test "the original is never replaced" with scenarios {
   with_tool(() => {
-    expect run_command("leaf {machine_options} -o ./leaf")
+    expect run_command("leaf {leaf_options} -o ./leaf")
       == refusal(2, "--out would replace the original list")
     expect read_file("leaf") == leaf
   })
@@ -100,7 +104,6 @@ test "the original is never replaced" with scenarios {
 
 test "an original that comes by standard input, after its title, isn't replaced" with scenarios {
   commands = "stitch 0 0, stitch 30 0, stitch 0 20"
-  options = "--step 0.1mm --max-stitch 7mm --hoop 100x100mm"
   summary = """
     Size: 3.00 x 2.00 mm
     Start the needle at x -1.50 mm, y -1.00 mm from the hoop's center
@@ -113,10 +116,10 @@ test "an original that comes by standard input, after its title, isn't replaced"
     """
   with_tool(() => {
     write_file("in", "# Leaf\n{list_of(commands)}")
-    expect run_command("{options} --width 6mm -o in", input: list_of(commands))
+    expect run_command("{required_options} --width 6mm -o in", input: list_of(commands))
       == refusal(2, "--out would replace the original list")
     expect read_file("in") == "# Leaf\n{list_of(commands)}"
-    expect run_command("in {options}") == printed_list(commands, summary)
+    expect run_command("in {required_options}") == printed_list(commands, summary)
   })
 }
 
@@ -130,7 +133,7 @@ test "whatever comes by standard input, a file that ends with it is kept" (
   (operand, out) = each(("", "in"), ("-", "in.dst"))
   with_tool(() => {
     write_file(out, skipped + input)
-    expect run_command("{operand} {machine_options} -o {out}", input: input)
+    expect run_command("{operand} {leaf_options} -o {out}", input: input)
       == refusal(2, "--out would replace the original list")
     expect read_file_bytes(out) == skipped + input
   })
@@ -140,7 +143,7 @@ test "a file that doesn't end with all of standard input is replaced" with scena
   older: Text = each("", leaf[1..], "{leaf}\n", "S{leaf[1..]}", converted_leaf)
   with_tool(() => {
     write_file("new", older)
-    expect run_command("{machine_options} -o new", input: leaf).exit_code == 0
+    expect run_command("{leaf_options} -o new", input: leaf).exit_code == 0
     expect read_file("new") == converted_leaf
   })
 }
@@ -150,7 +153,7 @@ test "a copy is replaced if the original was named, or if it can't be read" with
   with_tool(() => {
     write_file("new", leaf)
     file_details.chmod("new", mode)
-    expect run_command("{operand} {machine_options} -o new", input: leaf).exit_code == 0
+    expect run_command("{operand} {leaf_options} -o new", input: leaf).exit_code == 0
     expect read_file("new") == converted_leaf
   })
 }
@@ -158,14 +161,14 @@ test "a copy is replaced if the original was named, or if it can't be read" with
 test "a failing disk doesn't let an original be replaced" with scenarios {
   with_tool(() => {
     main_host().edit_disk(disk => { disk.failing_calls = [each(0..3)] })
-    expect run_command("{machine_options} -o leaf", input: leaf).exit_code == 3
+    expect run_command("{leaf_options} -o leaf", input: leaf).exit_code == 3
     expect read_file("leaf") == leaf
   })
 }
 
 test "empty input isn't taken for the end of --out" with scenarios {
   with_tool(() => {
-    expect run_command("{machine_options} -o leaf") == refusal(1, "the list has no stitches")
+    expect run_command("{leaf_options} -o leaf") == refusal(1, "the list has no stitches")
     expect read_file("leaf") == leaf
   })
 }
@@ -173,9 +176,9 @@ test "empty input isn't taken for the end of --out" with scenarios {
 test "a design that doesn't fit is refused, and nothing is written" with scenarios {
   with_tool(() => {
     needs = "the design needs 127.00 x 42.30 mm with its start and its jumps"
-    expect run_command("leaf {machine_options} --width 5in -o new")
+    expect run_command("leaf {leaf_options} --width 5in -o new")
       == refusal(1, "{needs}, but the hoop is 101.60 x 101.60 mm")
-    expect run_command("{machine_options} -o new", input: "step 1mm\nstitch 0 1{"0".repeat(18)}")
+    expect run_command("{leaf_options} -o new", input: "step 1mm\nstitch 0 1{"0".repeat(18)}")
       == refusal(1, "the design is far too large for the hoop")
     expect read_file("new") is none
   })
@@ -183,40 +186,35 @@ test "a design that doesn't fit is refused, and nothing is written" with scenari
 
 test "each other failure has its message and exit code" with scenarios {
   with_tool(() => {
-    expect run_command(machine_options, input: "\ncut 1")
+    expect run_command(leaf_options, input: "\ncut 1")
       == refusal(1, "line 2: nothing may follow `cut`")
-    expect run_command(machine_options) == refusal(1, "the list has no stitches")
-    expect run_command("x {machine_options}") == refusal(2, "\"x\": no such file or folder")
-    expect run_command("leaf {machine_options} --min-stitch 8mm")
+    expect run_command(leaf_options) == refusal(1, "the list has no stitches")
+    expect run_command("x {leaf_options}") == refusal(2, "\"x\": no such file or folder")
+    expect run_command("leaf {leaf_options} --min-stitch 8mm")
       == refusal(2, "--min-stitch is longer than --max-stitch")
-    expect run_command("leaf {machine_options} --width 4").exit_code == 2
-    expect run_command("leaf {machine_options} -o nowhere/new").exit_code == 3
+    expect run_command("leaf {leaf_options} --width 4").exit_code == 2
+    expect run_command("leaf {leaf_options} -o nowhere/new").exit_code == 3
   })
 }
 
 test "whatever fails, the saved list is the old one or the new one" with scenarios {
   with_tool(() => {
     write_file("new", "an older list")
-    check_all_or_nothing("leaf {machine_options} -o new")
+    check_all_or_nothing("leaf {leaf_options} -o new")
   })
 }
 
 test "two runs that save to one file don't mix their lists" with scenarios {
-  command = "leaf {machine_options} -o new"
+  command = "leaf {leaf_options} -o new"
   with_tool(() => check_concurrent(command, "{command} --width 2in"))
 }
 
 test "a reader that goes away ends the tool with 141" with scenarios {
   with_tool(() => {
-    process = start_command("leaf {machine_options}")
+    process = start_command("leaf {leaf_options}")
     process.close_output()
     expect process.wait_for_exit(1m) == 141
   })
-}
-
-// Takes commands with commas between them.
-fn list_of(commands: Str, step: Str = "0.1mm") -> Text {
-  "step {step}\n{commands.replace(", ", "\n")}\n"
 }
 
 fn printed_list(commands: Str, summary: Str, step: Str = "0.1mm") -> CommandResult {
@@ -226,7 +224,7 @@ fn printed_list(commands: Str, summary: Str, step: Str = "0.1mm") -> CommandResu
 
 fn expect_conversion(options: Str, original: Str, converted: Str, summary: Str) {
   with_tool(() => {
-    expect run_command("--step 0.1mm --hoop 100x100mm {options}", input: list_of(original))
+    expect run_command("{required_options} {options}", input: list_of(original))
       == printed_list(converted, summary)
   })
 }
@@ -247,7 +245,7 @@ test "unmarked ties survive when a design is halved" with scenarios {
     Warning: 8 stitches under the shortest couldn't be merged
 
     """
-  expect_conversion("--max-stitch 7mm --width 6mm --min-stitch 0.3mm", original, converted, summary)
+  expect_conversion("--width 6mm --min-stitch 0.3mm", original, converted, summary)
 }
 
 test "a thread of tiny stitches is only thinned between its ties" with scenarios {
@@ -265,7 +263,7 @@ test "a thread of tiny stitches is only thinned between its ties" with scenarios
     Warning: 8 stitches under the shortest couldn't be merged
 
     """
-  expect_conversion("--max-stitch 7mm --min-stitch 0.3mm", original, converted, summary)
+  expect_conversion("--min-stitch 0.3mm", original, converted, summary)
 }
 
 test "a thread has no ties around a jump in its middle" with scenarios {
@@ -285,7 +283,7 @@ test "a thread has no ties around a jump in its middle" with scenarios {
     Warning: 1 stitch under the shortest couldn't be merged
 
     """
-  expect_conversion("--max-stitch 7mm --min-stitch 0.3mm", original, converted, summary)
+  expect_conversion("--min-stitch 0.3mm", original, converted, summary)
 }
 
 test "a short thread is only merged if it has a lock" with scenarios {
@@ -305,14 +303,15 @@ test "a short thread is only merged if it has a lock" with scenarios {
     Warning: 1 stitch under the shortest couldn't be merged
 
     """
-  expect_conversion("--max-stitch 7mm --min-stitch 0.3mm", original, converted, summary)
+  expect_conversion("--min-stitch 0.3mm", original, converted, summary)
 }
 
 test "a design that's flat without its first move is refused" with scenarios {
   with_tool(() => {
-    options = "--step 0.1mm --max-stitch 7mm --hoop 100x100mm --width 10mm"
-    expect run_command(options, input: list_of("stitch 50 0, stitch 0 30"))
-      == refusal(1, "the stitches don't extend in the direction whose size you gave")
+    expect run_command(
+      "{required_options} --width 10mm",
+      input: list_of("stitch 50 0, stitch 0 30"),
+    ) == refusal(1, "the stitches don't extend in the direction whose size you gave")
   })
 }
 
@@ -330,7 +329,7 @@ test "nothing is sewn on the way to a lock after a cut" with scenarios {
       (no color)  0.014 m
 
     """
-  expect_conversion("--max-stitch 7mm --max-jump 12.1mm", original, converted, summary)
+  expect_conversion("--max-jump 12.1mm", original, converted, summary)
 }
 
 test "the travel to a design doesn't count in its size" with scenarios {
@@ -367,7 +366,7 @@ test "travel is only divided if it's too long for a stitch, and then fits both l
     Warning: 1 float over the longest stitch may snag
 
     """
-  expect_conversion("--max-stitch 7mm --max-jump 3mm", original, converted, summary)
+  expect_conversion("--max-jump 3mm", original, converted, summary)
 }
 
 test "there's no warning that a thread's first lock shrank" with scenarios {
@@ -385,12 +384,10 @@ test "there's no warning that a thread's first lock shrank" with scenarios {
 
     """
   with_tool(() => {
-    expect run_command("--step 0.1mm --max-stitch 7mm --hoop 100x100mm", input: original)
-      == printed_list(converted, summary)
+    expect run_command(required_options, input: original) == printed_list(converted, summary)
   })
 }
 
-const dst_options = "--step 0.1mm --max-stitch 7mm --hoop 100x100mm"
 const leaf_header = "LA:leaf            \r\u{1a}"
 
 test "a DST file is converted, whatever its name" with scenarios {
@@ -410,7 +407,7 @@ test "a DST file is converted, whatever its name" with scenarios {
     """
   with_tool(() => {
     write_file("leaf.bin", dst_file(leaf_header, "{records} 808080"))
-    expect run_command("leaf.bin --step 0.2mm --max-stitch 7mm --hoop 100x100mm")
+    expect run_command("leaf.bin {required_options} --step 0.2mm")
       == printed_list(converted, summary, step: "0.2mm")
   })
 }
@@ -418,7 +415,7 @@ test "a DST file is converted, whatever its name" with scenarios {
 test "a text list is read as text, whatever its name" with scenarios {
   with_tool(() => {
     write_file("leaf.dst", leaf)
-    expect run_command("leaf.dst {machine_options}").stdout == converted_leaf
+    expect run_command("leaf.dst {leaf_options}").stdout == converted_leaf
   })
 }
 
@@ -431,12 +428,12 @@ test "a DST file that can't be sewn is refused" with scenarios {
   )
   with_tool(() => {
     write_file("short.dst", dst_file(leaf_header, records))
-    expect run_command("short.dst {dst_options}") == refusal(1, message)
+    expect run_command("short.dst {required_options}") == refusal(1, message)
   })
 }
 
 test "a list is saved as DST, and read back" with scenarios {
-  options = "--step 0.1mm --max-stitch 12.1mm --hoop 100x100mm"
+  options = "{required_options} --max-stitch 12.1mm"
   original = "color Gold, jump 40 -5, lock 0 0, lock 4 0, stitch 121 0, stitch 0 -121, "
     + "stitch -85 85, lock -4 0, cut, color Navy blue, jump -100 60, stitch 0 0, stitch 14 41, cut"
   header = "LA:badge           \rST:     17\rCO:  1\r+X:  165\r-X:   24\r+Y:   60\r-Y:  126\r"
@@ -484,7 +481,7 @@ test "a PES file isn't turned into text" with scenarios {
   with_tool(() => {
     write_file("Rose.PES", "#PES0001")
     input = list_of("stitch 0 0, stitch 30 0, stitch 0 20")
-    expect run_command("{dst_options} -o Rose.PES", input: input)
+    expect run_command("{required_options} -o Rose.PES", input: input)
       == refusal(2, "--out ends in .pes, but only text and DST can be written")
     expect read_file("Rose.PES") == "#PES0001"
   })
@@ -504,7 +501,7 @@ test "another machine's format is refused in any letter case, before anything is
     if exists { write_file(out, "an older file") }
     before = read_file(out)
     for file in ["leaf", "missing"] {
-      expect run_command("{file} {machine_options} -o {out}")
+      expect run_command("{file} {leaf_options} -o {out}")
         == refusal(2, "--out ends in .{format}, but only text and DST can be written")
     }
 
@@ -515,7 +512,7 @@ test "another machine's format is refused in any letter case, before anything is
 test "a name that only looks like another format's gets text" with scenarios {
   out = each("pes", "grapes", "rose.pest", "rose.pes.txt")
   with_tool(() => {
-    expect run_command("leaf {machine_options} -o {out}").exit_code == 0
+    expect run_command("leaf {leaf_options} -o {out}").exit_code == 0
     expect read_file(out) == converted_leaf
   })
 }
@@ -530,7 +527,7 @@ test "DST's step and limits may be given in inches" with scenarios {
 test "a design that doesn't fit the header leaves the older file alone" with scenarios {
   with_tool(() => {
     write_file("a.dst", "an older file")
-    expect run_command("-o a.dst {dst_options}", input: leaf + "color Red\n".repeat(1000))
+    expect run_command("-o a.dst {required_options}", input: leaf + "color Red\n".repeat(1000))
       == refusal(1, "the design has 1,000 color changes, but a DST file holds 999")
     expect read_file("a.dst") == "an older file"
   })
@@ -539,7 +536,7 @@ test "a design that doesn't fit the header leaves the older file alone" with sce
 test "whatever fails, the saved DST file is the old one or the new one" with scenarios {
   with_tool(() => {
     write_file("new.dst", "an older file")
-    check_all_or_nothing("leaf {machine_options} -o new.dst")
+    check_all_or_nothing("leaf {leaf_options} -o new.dst")
   })
 }
 
@@ -562,10 +559,10 @@ test "a jump that's divided in three gets a warning, and reads back with a cut" 
   warning = "Warning: 1 row of jumps may make the machine cut the thread\n"
   with_tool(() => {
     input = list_of(original, step: "0.2mm")
-    as_text = run_command("-o float.txt {dst_options}", input: input)
-    expect run_command("-o FLOAT.DST {dst_options}", input: input)
+    as_text = run_command("-o float.txt {required_options}", input: input)
+    expect run_command("-o FLOAT.DST {required_options}", input: input)
       == CommandResult { stderr: as_text.stderr + warning }
-    expect run_command("FLOAT.DST {dst_options}") == printed_list(read_back, summary)
+    expect run_command("FLOAT.DST {required_options}") == printed_list(read_back, summary)
   })
 }
 
@@ -581,7 +578,7 @@ test "--center begins the list with a jump" with scenarios {
       (no color)  0.006 m
 
     """
-  expect_conversion("--max-stitch 7mm --center", original, "jump -20 -10, {original}", summary)
+  expect_conversion("--center", original, "jump -20 -10, {original}", summary)
 }
 
 test "the centering jump comes before the color, and its halves go up" with scenarios {
@@ -596,7 +593,7 @@ test "the centering jump comes before the color, and its halves go up" with scen
       Gold  0.005 m
 
     """
-  expect_conversion("--max-stitch 7mm --center", original, "jump -15 11, {original}", summary)
+  expect_conversion("--center", original, "jump -15 11, {original}", summary)
 }
 
 test "a centering jump in three pieces is three jumps and two added moves" with scenarios {
@@ -614,7 +611,7 @@ test "a centering jump in three pieces is three jumps and two added moves" with 
 
     """
   converted = "jump -87 -7, jump -86 -6, jump -87 -7, {original}"
-  expect_conversion("--max-stitch 7mm --center --max-jump 12.1mm", original, converted, summary)
+  expect_conversion("--center --max-jump 12.1mm", original, converted, summary)
 }
 
 test "a design that's already centered gets no jump" with scenarios {
@@ -629,7 +626,7 @@ test "a design that's already centered gets no jump" with scenarios {
       (no color)  0.006 m
 
     """
-  expect_conversion("--max-stitch 7mm --center", original, original, summary)
+  expect_conversion("--center", original, original, summary)
 }
 
 test "a design is centered at its finished size, without its travel" with scenarios {
@@ -645,7 +642,7 @@ test "a design is centered at its finished size, without its travel" with scenar
 
     """
   converted = "jump -20 -14, stitch 8 8, stitch 24 0, stitch 0 12, cut, jump 16 0"
-  options = "--step 0.25mm --max-stitch 7mm --hoop 100x100mm --width 6mm --center"
+  options = "{required_options} --step 0.25mm --width 6mm --center"
   with_tool(() => {
     expect run_command(options, input: list_of(original))
       == printed_list(converted, summary, step: "0.25mm")
@@ -669,19 +666,19 @@ test "a centered DST file measures from the hoop's center, and reads back" with 
     "color 1, jump -30 -15, stitch 0 0, stitch 60 0, cut, color 2, stitch 0 30, " + "stitch -60 0"
   extents = "+X:   30\r-X:   30\r+Y:   15\r-Y:   15\rAX:-   30\rAY:+   15\r"
   with_tool(() => {
-    as_text = run_command("{dst_options} --center", input: list_of(original))
+    as_text = run_command("{required_options} --center", input: list_of(original))
     expect as_text.stderr.contains("\nStart the needle at the hoop's center\n")
-    expect run_command("{dst_options} --center --out patch.dst", input: list_of(original))
+    expect run_command("{required_options} --center --out patch.dst", input: list_of(original))
       == CommandResult { stderr: as_text.stderr }
     expect read_file_bytes("patch.dst") is some(file) and file.contains(extents)
-    expect run_command("patch.dst {dst_options}") == printed_list(read_back, summary)
+    expect run_command("patch.dst {required_options}") == printed_list(read_back, summary)
   })
 }
 
 test "a stitch that's merged doesn't count toward the middle" with scenarios {
   with_tool(() => {
     input = list_of("lock 0 0, stitch 40 0, stitch 2 0, stitch -22 0")
-    expect run_command("{machine_options} --center", input: input).stdout
+    expect run_command("{leaf_options} --center", input: input).stdout
       .starts_with(list_of("jump -20 0, lock 0 0, stitch 40 0, stitch -20 0"))
   })
 }
@@ -691,26 +688,25 @@ test "a design that only fits off center is refused, and nothing is written" wit
   input = list_of("jump 600 0, stitch 0 0, stitch 40 20")
   needs = "with --center, the design needs 124.00 x 2.00 mm with its start and its jumps"
   with_tool(() => {
-    expect run_command("{dst_options} --center -o {out}", input: input)
+    expect run_command("{required_options} --center -o {out}", input: input)
       == refusal(1, "{needs}, but the hoop is 100.00 x 100.00 mm")
     expect read_file_bytes(out) is none
-    for room in ["--hoop 100x100mm", "--hoop 124x2mm --center"] {
-      expect run_command("--step 0.1mm --max-stitch 7mm {room} -o {out}", input: input).exit_code
-        == 0
+    for room in ["", "--hoop 124x2mm --center"] {
+      expect run_command("{required_options} {room} -o {out}", input: input).exit_code == 0
     }
   })
 }
 
 test "--center takes no value" with scenarios {
   with_tool(() => {
-    expect run_command("--center leaf {machine_options}").stdout.contains("\njump -50 -16\ncolor")
-    expect run_command("leaf {machine_options} --center=1mm").exit_code == 2
+    expect run_command("--center leaf {leaf_options}").stdout.contains("\njump -50 -16\ncolor")
+    expect run_command("leaf {leaf_options} --center=1mm").exit_code == 2
   })
 }
 
 test "a list with no stitches is refused before it's centered" with scenarios {
   with_tool(() => {
-    expect run_command("{machine_options} --center", input: list_of("jump 5 5, cut"))
+    expect run_command("{leaf_options} --center", input: list_of("jump 5 5, cut"))
       == refusal(1, "the list has no stitches")
   })
 }
@@ -729,7 +725,7 @@ test "a stitch after a jump puts no hole in bare fabric" with scenarios {
       (no color)  0.013 m
 
     """
-  expect_conversion("--max-stitch 7mm --max-jump 12.1mm", original, converted, summary)
+  expect_conversion("--max-jump 12.1mm", original, converted, summary)
 }
 
 test "a lock after a jump is scaled and centered by its end alone" with scenarios {
@@ -746,7 +742,7 @@ test "a lock after a jump is scaled and centered by its end alone" with scenario
       (no color)  0.013 m
 
     """
-  options = "--max-stitch 7mm --max-jump 4mm --width 5mm --center"
+  options = "--max-jump 4mm --width 5mm --center"
   expect_conversion(options, original, converted, summary)
 }
 
@@ -765,7 +761,7 @@ test "a float gets a warning if it's over the longest stitch, and isn't cut" wit
     Warning: 1 float over the longest stitch may snag
 
     """
-  expect_conversion("--max-stitch 7mm --min-stitch 0.3mm", commands, commands, summary)
+  expect_conversion("--min-stitch 0.3mm", commands, commands, summary)
 }
 
 test "a DST file's summary warns of floats, and then of rows of jumps" with scenarios {
@@ -779,7 +775,7 @@ test "a DST file's summary warns of floats, and then of rows of jumps" with scen
     ),
   )
   with_tool(() => {
-    saved = run_command("{dst_options} -o satin.dst", input: list_of(satin + ending))
+    saved = run_command("{required_options} -o satin.dst", input: list_of(satin + ending))
     expect saved.exit_code == 0 and saved.stdout == ""
     expect saved.stderr.ends_with(floats + last_warning)
   })
@@ -797,7 +793,7 @@ test "a second color is a change, even before anything is sewn" with scenarios {
       B  0.003 m
 
     """
-  expect_conversion("--max-stitch 7mm", commands, commands, summary)
+  expect_conversion("", commands, commands, summary)
 }
 
 table Opening | command: Str {
@@ -813,7 +809,7 @@ type Openings = List<Opening> where it.size <= 999
 test "the summary counts as many color changes as the DST file has" (opening: Openings)
     with scenarios {
   input = list_of(opening.map(line => "{line.command}, ").join("") + "stitch 5 0")
-  options = "--step 0.1mm --max-stitch 7mm --hoop 300x300mm {each("", "--center")}"
+  options = "{required_options} --hoop 300x300mm {each("", "--center")}"
   with_tool(() => {
     summary = run_command("{options} -o a.dst", input: input).stderr
     file = read_file_bytes("a.dst") else panic("the file wasn't saved")
@@ -859,7 +855,7 @@ test "the sewing time adds up the stitches, a cut and a color change" with scena
 
     """
   pace = "--speed 60 --cut-time 10s --color-time 2m"
-  expect_conversion("--max-stitch 7mm {pace}", commands, commands, summary)
+  expect_conversion(pace, commands, commands, summary)
 }
 
 test "the start is printed as a fraction if the design fills its hoop" with scenarios {
@@ -902,14 +898,14 @@ test "a centered design gets the warnings of short stitches, locks and floats" w
     """
   input = list_of(original, step: "0.01mm")
   with_tool(() => {
-    expect run_command("{dst_options} --min-stitch 0.3mm --center", input: input)
+    expect run_command("{required_options} --min-stitch 0.3mm --center", input: input)
       == printed_list(converted, summary)
   })
 }
 
 test "a design that's one step too wide gets the same refusal with --center" with scenarios {
   input = list_of("stitch 0 0, stitch 1001 20")
-  options = "{dst_options} {each("", "--center")}"
+  options = "{required_options} {each("", "--center")}"
   needs = "the design needs 100.10 x 2.00 mm with its start and its jumps"
   with_tool(() => {
     expect run_command(options, input: input)
@@ -921,7 +917,7 @@ test "a design that only fits off center prints no list" with scenarios {
   input = list_of("jump 600 0, stitch 0 0, stitch 40 20")
   needs = "with --center, the design needs 124.00 x 2.00 mm with its start and its jumps"
   with_tool(() => {
-    expect run_command("{dst_options} --center", input: input)
+    expect run_command("{required_options} --center", input: input)
       == refusal(1, "{needs}, but the hoop is 100.00 x 100.00 mm")
   })
 }
@@ -929,7 +925,7 @@ test "a design that only fits off center prints no list" with scenarios {
 test "a lone CR in a comment is refused, by its line" with scenarios {
   mistake = "a line has to end with LF or CR LF, and not with CR alone or another break"
   with_tool(() => {
-    expect run_command(dst_options, input: list_of("stitch 0 0, # Tie off\rlock 1 0, cut"))
+    expect run_command(required_options, input: list_of("stitch 0 0, # Tie off\rlock 1 0, cut"))
       == refusal(1, "line 3: {mistake}")
   })
 }
