@@ -1,52 +1,12 @@
-// These tests run the real main on a simulated computer.
-import file_details
+// The command's input, options and refusals. Each other subject has a file in end_to_end/.
 import server/scenarios {
-  CommandResult, check_all_or_nothing, check_concurrent, main_host, read_file, read_file_bytes,
-  run_command, start_command, write_file,
+  CommandResult, check_all_or_nothing, read_file, read_file_bytes, run_command, write_file,
+}
+import ./end_to_end/tool {
+  converted_leaf, expect_conversion, leaf, leaf_header, leaf_options, leaf_summary, printed_list,
+  refusal, required_options, with_tool,
 }
 import ./helpers { dst_file, list_of }
-
-const leaf =
-  "step 1/6mm\ncolor Green\nlock 3 0\nlock -3 0\nstitch 1 0\nstitch 59 0\nstitch 0 20\ncut\n"
-
-const leaf_commands = """
-  step 0.1mm
-  color Green
-  lock 5 0
-  lock -5 0
-  stitch 50 0
-  stitch 50 0
-  stitch 0 33
-  cut
-
-  """
-
-const leaf_summary = """
-  Size: 10.00 x 3.30 mm
-  Start the needle at x -5.00 mm, y -1.65 mm from the hoop's center
-  5 stitches, 0 jumps, 1 cut, 0 color changes
-  Merged 1 tiny stitch, and added 1 move to divide long ones
-  Sewing time: about 0:00:05 at 800 stitches a minute
-  Thread: 0.014 m
-    Green  0.014 m
-
-  """
-
-const converted_leaf = leaf_commands + leaf_summary.lines().map(line => "# {line}\n").join("")
-
-// A later option takes the place of one of these.
-const required_options = "--step 0.1mm --max-stitch 7mm --hoop 100x100mm"
-
-// These give converted_leaf.
-const leaf_options = "--step 0.1mm --max-stitch 7mm --min-stitch 0.3mm --hoop 4x4in"
-
-fn with_tool(scene: fn()) {
-  scenarios.run(main, autostart: false, files: [("leaf", leaf)], scene)
-}
-
-fn refusal(exit_code: u8, message: Str) -> CommandResult {
-  CommandResult { exit_code, stderr: "stitchgrid: {message}\n" }
-}
 
 test "a list is read from a file or from standard input" with scenarios {
   with_tool(() => {
@@ -87,92 +47,6 @@ test "the machine's pace sets the sewing time" with scenarios {
   })
 }
 
-test "--out saves the list" with scenarios {
-  with_tool(() => {
-    expect run_command("leaf {leaf_options} -o new") == CommandResult { stderr: leaf_summary }
-    expect read_file("new") == converted_leaf
-  })
-}
-
-test "the original is never replaced" with scenarios {
-  with_tool(() => {
-    expect run_command("leaf {leaf_options} -o ./leaf")
-      == refusal(2, "--out would replace the original list")
-    expect read_file("leaf") == leaf
-  })
-}
-
-test "an original that comes by standard input, after its title, isn't replaced" with scenarios {
-  commands = "stitch 0 0, stitch 30 0, stitch 0 20"
-  summary = """
-    Size: 3.00 x 2.00 mm
-    Start the needle at x -1.50 mm, y -1.00 mm from the hoop's center
-    3 stitches, 0 jumps, 0 cuts, 0 color changes
-    Merged 0 tiny stitches, and added 0 moves to divide long ones
-    Sewing time: about 0:00:00 at 800 stitches a minute
-    Thread: 0.005 m
-      (no color)  0.005 m
-
-    """
-  with_tool(() => {
-    write_file("in", "# Leaf\n{list_of(commands)}")
-    expect run_command("{required_options} --width 6mm -o in", input: list_of(commands))
-      == refusal(2, "--out would replace the original list")
-    expect read_file("in") == "# Leaf\n{list_of(commands)}"
-    expect run_command("in {required_options}") == printed_list(commands, summary)
-  })
-}
-
-type SomeBytes = List<u8> where it.size > 0
-
-test "whatever comes by standard input, a file that ends with it is kept" (
-  skipped: List<u8>,
-  drawn: SomeBytes,
-) with scenarios {
-  input = each(drawn, copy leaf.bytes, dst_file(leaf_header, "000003 000503 0000f3"))
-  (operand, out) = each(("", "in"), ("-", "in.dst"))
-  with_tool(() => {
-    write_file(out, skipped + input)
-    expect run_command("{operand} {leaf_options} -o {out}", input: input)
-      == refusal(2, "--out would replace the original list")
-    expect read_file_bytes(out) == skipped + input
-  })
-}
-
-test "a file that doesn't end with all of standard input is replaced" with scenarios {
-  older: Text = each("", leaf[1..], "{leaf}\n", "S{leaf[1..]}", converted_leaf)
-  with_tool(() => {
-    write_file("new", older)
-    expect run_command("{leaf_options} -o new", input: leaf).exit_code == 0
-    expect read_file("new") == converted_leaf
-  })
-}
-
-test "a copy is replaced if the original was named, or if it can't be read" with scenarios {
-  (operand, mode) = each(("leaf", 0o600), ("-", 0o200))
-  with_tool(() => {
-    write_file("new", leaf)
-    file_details.chmod("new", mode)
-    expect run_command("{operand} {leaf_options} -o new", input: leaf).exit_code == 0
-    expect read_file("new") == converted_leaf
-  })
-}
-
-test "a failing disk doesn't let an original be replaced" with scenarios {
-  with_tool(() => {
-    main_host().edit_disk(disk => { disk.failing_calls = [each(0..3)] })
-    expect run_command("{leaf_options} -o leaf", input: leaf).exit_code == 3
-    expect read_file("leaf") == leaf
-  })
-}
-
-test "empty input isn't taken for the end of --out" with scenarios {
-  with_tool(() => {
-    expect run_command("{leaf_options} -o leaf") == refusal(1, "the list has no stitches")
-    expect read_file("leaf") == leaf
-  })
-}
-
 test "a design that doesn't fit is refused, and nothing is written" with scenarios {
   with_tool(() => {
     needs = "the design needs 127.00 x 42.30 mm with its start and its jumps"
@@ -194,38 +68,6 @@ test "each other failure has its message and exit code" with scenarios {
       == refusal(2, "--min-stitch is longer than --max-stitch")
     expect run_command("leaf {leaf_options} --width 4").exit_code == 2
     expect run_command("leaf {leaf_options} -o nowhere/new").exit_code == 3
-  })
-}
-
-test "whatever fails, the saved list is the old one or the new one" with scenarios {
-  with_tool(() => {
-    write_file("new", "an older list")
-    check_all_or_nothing("leaf {leaf_options} -o new")
-  })
-}
-
-test "two runs that save to one file don't mix their lists" with scenarios {
-  command = "leaf {leaf_options} -o new"
-  with_tool(() => check_concurrent(command, "{command} --width 2in"))
-}
-
-test "a reader that goes away ends the tool with 141" with scenarios {
-  with_tool(() => {
-    process = start_command("leaf {leaf_options}")
-    process.close_output()
-    expect process.wait_for_exit(1m) == 141
-  })
-}
-
-fn printed_list(commands: Str, summary: Str, step: Str = "0.1mm") -> CommandResult {
-  comments = summary.lines().map(line => "# {line}\n").join("")
-  CommandResult { stdout: list_of(commands, step) + comments, stderr: summary }
-}
-
-fn expect_conversion(options: Str, original: Str, converted: Str, summary: Str) {
-  with_tool(() => {
-    expect run_command("{required_options} {options}", input: list_of(original))
-      == printed_list(converted, summary)
   })
 }
 
@@ -388,8 +230,6 @@ test "there's no warning that a thread's first lock shrank" with scenarios {
   })
 }
 
-const leaf_header = "LA:leaf            \r\u{1a}"
-
 test "a DST file is converted, whatever its name" with scenarios {
   records = "000003 000503 005003 00c483 00c483 00c483 000003 000007 0000c3 810003 002003 0000f3"
   converted = "color 1, stitch 0 0, stitch 15 0, stitch 0 -15, cut, jump 14 0, jump 13 0, "
@@ -474,46 +314,6 @@ test "a machine that DST can't describe is refused, by its option" with scenario
       input: list_of("stitch 0 0, stitch 30 0"),
     ) == refusal(2, "{message} for a DST file")
     expect read_file_bytes("a.dst") is none
-  })
-}
-
-test "a PES file isn't turned into text" with scenarios {
-  with_tool(() => {
-    write_file("Rose.PES", "#PES0001")
-    input = list_of("stitch 0 0, stitch 30 0, stitch 0 20")
-    expect run_command("{required_options} -o Rose.PES", input: input)
-      == refusal(2, "--out ends in .pes, but only text and DST can be written")
-    expect read_file("Rose.PES") == "#PES0001"
-  })
-}
-
-test "another machine's format is refused in any letter case, before anything is read" (
-  capitals: [Bool; 3],
-  exists: Bool,
-) with scenarios {
-  format = each("pes", "pec", "jef", "sew", "exp", "hus", "vip", "vp3", "xxx")
-  var out: Text = each(".", "rose.", "rose.dst.")
-  for at, is_capital in capitals {
-    out.add(if is_capital { format[at..=at].upper_ascii() } else { format[at..=at] })
-  }
-
-  with_tool(() => {
-    if exists { write_file(out, "an older file") }
-    before = read_file(out)
-    for file in ["leaf", "missing"] {
-      expect run_command("{file} {leaf_options} -o {out}")
-        == refusal(2, "--out ends in .{format}, but only text and DST can be written")
-    }
-
-    expect read_file(out) == before
-  })
-}
-
-test "a name that only looks like another format's gets text" with scenarios {
-  out = each("pes", "grapes", "rose.pest", "rose.pes.txt")
-  with_tool(() => {
-    expect run_command("leaf {leaf_options} -o {out}").exit_code == 0
-    expect read_file(out) == converted_leaf
   })
 }
 
