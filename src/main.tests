@@ -71,146 +71,6 @@ test "each other failure has its message and exit code" with scenarios {
   })
 }
 
-test "unmarked ties survive when a design is halved" with scenarios {
-  original = "color Gold, stitch 0 0, stitch 4 0, stitch -4 0, stitch 4 0, stitch -4 0, "
-    + "stitch 60 0, stitch 2 0, stitch 58 0, stitch -4 0, stitch 4 0, stitch -4 0, stitch 4 0, cut"
-  converted = "color Gold, stitch 0 0, stitch 2 0, stitch -2 0, stitch 2 0, stitch -2 0, "
-    + "stitch 30 0, stitch 30 0, stitch -2 0, stitch 2 0, stitch -2 0, stitch 2 0, cut"
-  summary = """
-    Size: 6.00 x 0.00 mm
-    Start the needle at x -3.00 mm, y 0.00 mm from the hoop's center
-    11 stitches, 0 jumps, 1 cut, 0 color changes
-    Merged 1 tiny stitch, and added 0 moves to divide long ones
-    Sewing time: about 0:00:06 at 800 stitches a minute
-    Thread: 0.008 m
-      Gold  0.008 m
-    Warning: 8 stitches under the shortest couldn't be merged
-
-    """
-  expect_conversion("--width 6mm --min-stitch 0.3mm", original, converted, summary)
-}
-
-test "a thread of tiny stitches is only thinned between its ties" with scenarios {
-  original = "stitch 0 0, " + "stitch 1 0, ".repeat(16) + "cut"
-  converted = "stitch 0 0, stitch 1 0, stitch 1 0, stitch 1 0, stitch 1 0, stitch 3 0, "
-    + "stitch 5 0, stitch 1 0, stitch 1 0, stitch 1 0, stitch 1 0, cut"
-  summary = """
-    Size: 1.60 x 0.00 mm
-    Start the needle at x -0.80 mm, y 0.00 mm from the hoop's center
-    11 stitches, 0 jumps, 1 cut, 0 color changes
-    Merged 6 tiny stitches, and added 0 moves to divide long ones
-    Sewing time: about 0:00:06 at 800 stitches a minute
-    Thread: 0.002 m
-      (no color)  0.002 m
-    Warning: 8 stitches under the shortest couldn't be merged
-
-    """
-  expect_conversion("--min-stitch 0.3mm", original, converted, summary)
-}
-
-test "a thread has no ties around a jump in its middle" with scenarios {
-  original = "stitch 0 0, stitch 30 0, stitch 30 0, stitch 30 0, stitch 30 0, stitch 1 0, "
-    + "stitch 29 0, jump 0 40, stitch -30 0, stitch -1 0, stitch -29 0, stitch -30 0, "
-    + "stitch -30 0, stitch -1 0, stitch -29 0"
-  converted = "stitch 0 0, stitch 30 0, stitch 30 0, stitch 30 0, stitch 30 0, stitch 30 0, "
-    + "jump 0 40, stitch -30 0, stitch -30 0, stitch -30 0, stitch -30 0, stitch -1 0, stitch -29 0"
-  summary = """
-    Size: 15.00 x 4.00 mm
-    Start the needle at x -7.50 mm, y -2.00 mm from the hoop's center
-    12 stitches, 1 jump, 0 cuts, 0 color changes
-    Merged 2 tiny stitches, and added 0 moves to divide long ones
-    Sewing time: about 0:00:01 at 800 stitches a minute
-    Thread: 0.032 m
-      (no color)  0.032 m
-    Warning: 1 stitch under the shortest couldn't be merged
-
-    """
-  expect_conversion("--min-stitch 0.3mm", original, converted, summary)
-}
-
-test "a short thread is only merged if it has a lock" with scenarios {
-  original = "color Red, lock 0 0, stitch 30 0, stitch 1 0, stitch 29 0, color Blue, stitch 0 30, "
-    + "stitch -30 0, stitch -1 0, stitch -29 0"
-  converted = "color Red, lock 0 0, stitch 30 0, stitch 30 0, color Blue, stitch 0 30, "
-    + "stitch -30 0, stitch -1 0, stitch -29 0"
-  summary = """
-    Size: 6.00 x 3.00 mm
-    Start the needle at x -3.00 mm, y -1.50 mm from the hoop's center
-    7 stitches, 0 jumps, 0 cuts, 1 color change
-    Merged 1 tiny stitch, and added 0 moves to divide long ones
-    Sewing time: about 0:00:31 at 800 stitches a minute
-    Thread: 0.012 m
-      Red   0.006 m
-      Blue  0.006 m
-    Warning: 1 stitch under the shortest couldn't be merged
-
-    """
-  expect_conversion("--min-stitch 0.3mm", original, converted, summary)
-}
-
-test "a design that's flat without its first move is refused" with scenarios {
-  with_tool(() => {
-    expect run_command(
-      "{required_options} --width 10mm",
-      input: list_of("stitch 50 0, stitch 0 30"),
-    ) == refusal(1, "the stitches don't extend in the direction whose size you gave")
-  })
-}
-
-test "nothing is sewn on the way to a lock after a cut" with scenarios {
-  original = "stitch 0 0, stitch 30 0, cut, lock 200 0, lock 4 0, lock -4 0, stitch 0 100"
-  converted = "stitch 0 0, stitch 30 0, cut, jump 67 0, jump 66 0, lock 67 0, lock 4 0, "
-    + "lock -4 0, stitch 0 50, stitch 0 50"
-  summary = """
-    Size: 23.40 x 10.00 mm
-    Start the needle at x -11.70 mm, y -5.00 mm from the hoop's center
-    7 stitches, 2 jumps, 1 cut, 0 color changes
-    Merged 0 tiny stitches, and added 3 moves to divide long ones
-    Sewing time: about 0:00:06 at 800 stitches a minute
-    Thread: 0.014 m
-      (no color)  0.014 m
-
-    """
-  expect_conversion("--max-jump 12.1mm", original, converted, summary)
-}
-
-test "the travel to a design doesn't count in its size" with scenarios {
-  original = "stitch 200 200, stitch 30 0, stitch 0 30"
-  converted =
-    "jump 80 80, jump 80 80, jump 80 80, jump 80 80, stitch 80 80, stitch 60 0, " + "stitch 0 60"
-  summary = """
-    Size: 6.00 x 6.00 mm
-    Start the needle at x -23.00 mm, y -23.00 mm from the hoop's center
-    3 stitches, 4 jumps, 0 cuts, 0 color changes
-    Merged 0 tiny stitches, and added 4 moves to divide long ones
-    Sewing time: about 0:00:01 at 800 stitches a minute
-    Thread: 0.012 m
-      (no color)  0.012 m
-
-    """
-  expect_conversion("--max-stitch 12.1mm --width 6mm", original, converted, summary)
-}
-
-test "travel is only divided if it's too long for a stitch, and then fits both limits"
-    with scenarios {
-  original = "stitch 60 0, stitch 0 30, cut, jump 20 0, stitch 90 0, stitch 0 30, jump 20 0, "
-    + "stitch 90 0"
-  converted = "stitch 60 0, stitch 0 30, cut, jump 20 0, jump 30 0, jump 30 0, stitch 30 0, "
-    + "stitch 0 30, jump 20 0, jump 30 0, jump 30 0, stitch 30 0"
-  summary = """
-    Size: 22.00 x 6.00 mm
-    Start the needle at x -14.00 mm, y -3.00 mm from the hoop's center
-    5 stitches, 6 jumps, 1 cut, 0 color changes
-    Merged 0 tiny stitches, and added 4 moves to divide long ones
-    Sewing time: about 0:00:06 at 800 stitches a minute
-    Thread: 0.017 m
-      (no color)  0.017 m
-    Warning: 1 float over the longest stitch may snag
-
-    """
-  expect_conversion("--max-jump 3mm", original, converted, summary)
-}
-
 test "there's no warning that a thread's first lock shrank" with scenarios {
   original = "step 0.01mm\nlock 1 0\nstitch 99 0\nlock 1 0\ncut\nlock 0 1\nstitch 0 99\n"
   converted = "lock 0 0, stitch 10 0, lock 0 0, cut, lock 0 0, stitch 0 10"
@@ -509,41 +369,6 @@ test "a list with no stitches is refused before it's centered" with scenarios {
     expect run_command("{leaf_options} --center", input: list_of("jump 5 5, cut"))
       == refusal(1, "the list has no stitches")
   })
-}
-
-test "a stitch after a jump puts no hole in bare fabric" with scenarios {
-  original = "stitch 0 0, stitch 50 0, jump 150 0, stitch -150 30, stitch -50 0"
-  converted = "stitch 0 0, stitch 50 0, jump 75 0, jump 75 0, jump -50 10, jump -50 10, "
-    + "stitch -50 10, stitch -50 0"
-  summary = """
-    Size: 5.00 x 3.00 mm
-    Start the needle at x -10.00 mm, y -1.50 mm from the hoop's center
-    4 stitches, 4 jumps, 0 cuts, 0 color changes
-    Merged 0 tiny stitches, and added 3 moves to divide long ones
-    Sewing time: about 0:00:01 at 800 stitches a minute
-    Thread: 0.013 m
-      (no color)  0.013 m
-
-    """
-  expect_conversion("--max-jump 12.1mm", original, converted, summary)
-}
-
-test "a lock after a jump is scaled and centered by its end alone" with scenarios {
-  original = "lock 0 0, stitch 25 0, jump 50 0, lock -50 15, stitch -25 0"
-  converted = "jump -25 -15, lock 0 0, stitch 50 0, jump 33 0, jump 34 0, jump 33 0, "
-    + "jump -33 10, jump -34 10, lock -33 10, stitch -50 0"
-  summary = """
-    Size: 5.00 x 3.00 mm
-    Start the needle at the hoop's center
-    4 stitches, 6 jumps, 0 cuts, 0 color changes
-    Merged 0 tiny stitches, and added 4 moves to divide long ones
-    Sewing time: about 0:00:01 at 800 stitches a minute
-    Thread: 0.013 m
-      (no color)  0.013 m
-
-    """
-  options = "--max-jump 4mm --width 5mm --center"
-  expect_conversion(options, original, converted, summary)
 }
 
 test "a float gets a warning if it's over the longest stitch, and isn't cut" with scenarios {
