@@ -1,8 +1,8 @@
 // The command's input, options and refusals. Each other subject has a file in end_to_end/.
-import server/scenarios { CommandResult, read_file, read_file_bytes, run_command }
+import server/scenarios { CommandResult, read_file, run_command }
 import ./end_to_end/tool {
-  converted_leaf, expect_conversion, leaf, leaf_options, leaf_summary, printed_list, refusal,
-  required_options, with_tool,
+  converted_leaf, leaf, leaf_options, leaf_summary, printed_list, refusal, required_options,
+  with_tool,
 }
 import ./helpers { list_of }
 
@@ -21,125 +21,6 @@ test "the finished size is in inches or millimeters" with scenarios {
     expect in_inches.stdout.contains("stitch 62 0\nstitch 0 43\nstitch 0 42\ncut\n")
     expect run_command("leaf {leaf_options} --width 25.4mm") == in_inches
     expect run_command("leaf {leaf_options} --height 1/3in") == in_inches
-  })
-}
-
-test "by default, jumps have the stitch's limit and only repeats are merged" with scenarios {
-  with_tool(() => {
-    input = "step 1mm\njump 8 0\nlock 2 0\nstitch 0 0\nstitch 1 0\nstitch 2 0\n"
-    options = "--step 1mm --max-stitch 4mm --hoop 4x4in"
-    stitches = "lock 2 0\nstitch 1 0\nstitch 2 0\n"
-    expect run_command(options, input: input).stdout.contains("\njump 4 0\njump 4 0\n{stitches}")
-    expect run_command("{options} --max-jump 8mm", input: input).stdout.contains("\njump 8 0\n")
-  })
-}
-
-test "the machine's pace sets the sewing time" with scenarios {
-  with_tool(() => {
-    pace = "--speed 60 --cut-time 10s --color-time 2m"
-    expect run_command("{leaf_options} {pace}", input: "{leaf}color Red\n").stderr
-      .contains("about 0:02:15 at 60 stitches a minute")
-    for bad in ["--speed 0", "--cut-time=-1s"] {
-      expect run_command("leaf {leaf_options} {bad}").exit_code == 2
-    }
-  })
-}
-
-test "a design that doesn't fit is refused, and nothing is written" with scenarios {
-  with_tool(() => {
-    needs = "the design needs 127.00 x 42.30 mm with its start and its jumps"
-    expect run_command("leaf {leaf_options} --width 5in -o new")
-      == refusal(1, "{needs}, but the hoop is 101.60 x 101.60 mm")
-    expect run_command("{leaf_options} -o new", input: "step 1mm\nstitch 0 1{"0".repeat(18)}")
-      == refusal(1, "the design is far too large for the hoop")
-    expect read_file("new") is none
-  })
-}
-
-test "each other failure has its message and exit code" with scenarios {
-  with_tool(() => {
-    expect run_command(leaf_options, input: "\ncut 1")
-      == refusal(1, "line 2: nothing may follow `cut`")
-    expect run_command(leaf_options) == refusal(1, "the list has no stitches")
-    expect run_command("x {leaf_options}") == refusal(2, "\"x\": no such file or folder")
-    expect run_command("leaf {leaf_options} --min-stitch 8mm")
-      == refusal(2, "--min-stitch is longer than --max-stitch")
-    expect run_command("leaf {leaf_options} --width 4").exit_code == 2
-    expect run_command("leaf {leaf_options} -o nowhere/new").exit_code == 3
-  })
-}
-
-test "there's no warning that a thread's first lock shrank" with scenarios {
-  original = "step 0.01mm\nlock 1 0\nstitch 99 0\nlock 1 0\ncut\nlock 0 1\nstitch 0 99\n"
-  converted = "lock 0 0, stitch 10 0, lock 0 0, cut, lock 0 0, stitch 0 10"
-  summary = """
-    Size: 1.00 x 1.00 mm
-    Start the needle at x -0.50 mm, y -0.50 mm from the hoop's center
-    5 stitches, 0 jumps, 1 cut, 0 color changes
-    Merged 0 tiny stitches, and added 0 moves to divide long ones
-    Sewing time: about 0:00:05 at 800 stitches a minute
-    Thread: 0.002 m
-      (no color)  0.002 m
-    Warning: 1 locking stitch shrank to no length, and may not hold
-
-    """
-  with_tool(() => {
-    expect run_command(required_options, input: original) == printed_list(converted, summary)
-  })
-}
-
-test "a float gets a warning if it's over the longest stitch, and isn't cut" with scenarios {
-  commands = "stitch 0 0, jump 40 0, stitch 2 56, jump 70 0, stitch 0 1, stitch 1 0, cut, "
-    + "jump 60 0, stitch 60 0, stitch 0 30"
-  summary = """
-    Size: 23.30 x 8.70 mm
-    Start the needle at x -11.65 mm, y -4.35 mm from the hoop's center
-    6 stitches, 3 jumps, 1 cut, 0 color changes
-    Merged 0 tiny stitches, and added 0 moves to divide long ones
-    Sewing time: about 0:00:06 at 800 stitches a minute
-    Thread: 0.017 m
-      (no color)  0.017 m
-    Warning: 1 stitch under the shortest couldn't be merged
-    Warning: 1 float over the longest stitch may snag
-
-    """
-  expect_conversion("--min-stitch 0.3mm", commands, commands, summary)
-}
-
-test "a second color is a change, even before anything is sewn" with scenarios {
-  commands = "color A, color B, stitch 0 0, stitch 30 0"
-  summary = """
-    Size: 3.00 x 0.00 mm
-    Start the needle at x -1.50 mm, y 0.00 mm from the hoop's center
-    2 stitches, 0 jumps, 0 cuts, 1 color change
-    Merged 0 tiny stitches, and added 0 moves to divide long ones
-    Sewing time: about 0:00:30 at 800 stitches a minute
-    Thread: 0.003 m
-      B  0.003 m
-
-    """
-  expect_conversion("", commands, commands, summary)
-}
-
-table Opening | command: Str {
-  color       | "color A"
-  cut         | "cut"
-  jump        | "jump 1 0"
-  lock        | "lock 1 0"
-}
-
-// A longer one could have more color changes than a DST file holds.
-type Openings = List<Opening> where it.size <= 999
-
-test "the summary counts as many color changes as the DST file has" (opening: Openings)
-    with scenarios {
-  input = list_of(opening.map(line => "{line.command}, ").join("") + "stitch 5 0")
-  options = "{required_options} --hoop 300x300mm {each("", "--center")}"
-  with_tool(() => {
-    summary = run_command("{options} -o a.dst", input: input).stderr
-    file = read_file_bytes("a.dst") else panic("the file wasn't saved")
-    changes = file[512..].chunks(3).filter(record => record[2] == 0xC3).size
-    expect summary.contains(", {changes.with_noun("color change")}\n")
   })
 }
 
@@ -166,39 +47,24 @@ test "a list with comments and CR LF is sized by both sides, and a color is adde
   })
 }
 
-test "the sewing time adds up the stitches, a cut and a color change" with scenarios {
-  commands = "color Red, stitch 0 0, stitch 30 0, cut, color Blue, stitch 0 20, stitch -30 0"
-  summary = """
-    Size: 3.00 x 2.00 mm
-    Start the needle at x -1.50 mm, y -1.00 mm from the hoop's center
-    4 stitches, 0 jumps, 1 cut, 1 color change
-    Merged 0 tiny stitches, and added 0 moves to divide long ones
-    Sewing time: about 0:02:14 at 60 stitches a minute
-    Thread: 0.006 m
-      Red   0.003 m
-      Blue  0.003 m
-
-    """
-  pace = "--speed 60 --cut-time 10s --color-time 2m"
-  expect_conversion(pace, commands, commands, summary)
+test "by default, jumps have the stitch's limit and only repeats are merged" with scenarios {
+  with_tool(() => {
+    input = "step 1mm\njump 8 0\nlock 2 0\nstitch 0 0\nstitch 1 0\nstitch 2 0\n"
+    options = "--step 1mm --max-stitch 4mm --hoop 4x4in"
+    stitches = "lock 2 0\nstitch 1 0\nstitch 2 0\n"
+    expect run_command(options, input: input).stdout.contains("\njump 4 0\njump 4 0\n{stitches}")
+    expect run_command("{options} --max-jump 8mm", input: input).stdout.contains("\njump 8 0\n")
+  })
 }
 
-test "the start is printed as a fraction if the design fills its hoop" with scenarios {
-  commands = "jump -1 0, stitch 0 0, stitch 30 0, stitch 30 10"
-  summary = """
-    Size: 10.00 x 1.67 mm
-    Start the needle at x -29/6 mm, y -0.83 mm from the hoop's center
-    3 stitches, 1 jump, 0 cuts, 0 color changes
-    Merged 0 tiny stitches, and added 0 moves to divide long ones
-    Sewing time: about 0:00:00 at 800 stitches a minute
-    Thread: 0.010 m
-      (no color)  0.010 m
-
-    """
-  input = list_of(commands, step: "1/6mm")
+test "a design that doesn't fit is refused, and nothing is written" with scenarios {
   with_tool(() => {
-    expect run_command("--step 1/6mm --max-stitch 7mm --hoop 10x10mm", input: input)
-      == printed_list(commands, summary, step: "1/6mm")
+    needs = "the design needs 127.00 x 42.30 mm with its start and its jumps"
+    expect run_command("leaf {leaf_options} --width 5in -o new")
+      == refusal(1, "{needs}, but the hoop is 101.60 x 101.60 mm")
+    expect run_command("{leaf_options} -o new", input: "step 1mm\nstitch 0 1{"0".repeat(18)}")
+      == refusal(1, "the design is far too large for the hoop")
+    expect read_file("new") is none
   })
 }
 
@@ -207,5 +73,18 @@ test "a lone CR in a comment is refused, by its line" with scenarios {
   with_tool(() => {
     expect run_command(required_options, input: list_of("stitch 0 0, # Tie off\rlock 1 0, cut"))
       == refusal(1, "line 3: {mistake}")
+  })
+}
+
+test "each other failure has its message and exit code" with scenarios {
+  with_tool(() => {
+    expect run_command(leaf_options, input: "\ncut 1")
+      == refusal(1, "line 2: nothing may follow `cut`")
+    expect run_command(leaf_options) == refusal(1, "the list has no stitches")
+    expect run_command("x {leaf_options}") == refusal(2, "\"x\": no such file or folder")
+    expect run_command("leaf {leaf_options} --min-stitch 8mm")
+      == refusal(2, "--min-stitch is longer than --max-stitch")
+    expect run_command("leaf {leaf_options} --width 4").exit_code == 2
+    expect run_command("leaf {leaf_options} -o nowhere/new").exit_code == 3
   })
 }
