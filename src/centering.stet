@@ -1,11 +1,11 @@
 // Moves a converted design, so that it's sewn in the middle of the hoop from a start at its center.
 import ./bounds { Bounds, is_tight }
-import ./converting { keeps_move_limits }
 import ./designs { Coordinate, Design, Point, is_shifted, origin }
 import ./dividing { divide, is_between, is_division }
+import ./holes { holes, holes_made, sewn_bounds }
 import ./hoops { OutsideHoop, Room }
-import ./machines { Limits, Machine }
-import ./scaling { holes, holes_made, nearest, sewn_bounds }
+import ./machines { Limits, Machine, keeps_move_limits }
+import ./rounding { nearest }
 
 // The design's first `jump_pieces` commands are the jump that centers it.
 pub data Centered { design: Design, jump_pieces: Int }

@@ -3,7 +3,7 @@ import ./bounds { Bounds }
 import ./designs { Command, Design, Kind, Offset, Point, origin }
 import ./dividing { divide, is_between, is_division }
 import ./hoops { fits_hoop, fits_when_rounded, place_in_hoop }
-import ./machines { Limits, Machine, Reach }
+import ./machines { Limits, Machine, Reach, is_allowed, keeps_move_limits }
 import ./merging { choose_kept, find_mergeable, is_well_merged }
 import ./scaling { Scale, is_in_register, is_rounded }
 import ./threads {
@@ -409,12 +409,4 @@ pub spec fn is_piece(piece: Command, whole: Command, is_travel: Bool) -> Bool {
 
 pub spec fn is_same_action(a: Command, b: Command) -> Bool {
   if a is :move(kind, _) { b is :move(other, _) and kind == other } else { a == b }
-}
-
-pub spec fn is_allowed(command: Command, limits: Limits) -> Bool {
-  if command is :move(kind, offset) { limits.allow(kind, offset) }
-}
-
-pub spec fn keeps_move_limits(commands: [Command], limits: Limits) -> Bool {
-  every command in commands { is_allowed(command, limits) }
 }

@@ -1,7 +1,7 @@
 // Divides a long move into nearly equal pieces.
 import ./designs { Coordinate, Offset, Point }
 import ./machines { Reach }
-import ./scaling { nearest }
+import ./rounding { nearest }
 
 pub spec fn is_between(point: Point, a: Point, b: Point) -> Bool {
   min(a.x, b.x) <= point.x <= max(a.x, b.x) and min(a.y, b.y) <= point.y <= max(a.y, b.y)

@@ -1,6 +1,5 @@
 // Writes a design as a DST file.
 import ./bounds { Bounds }
-import ./converting { keeps_move_limits }
 import ./designs { Command, Design }
 import ./dst_reading
 import ./dst_records {
@@ -12,7 +11,7 @@ import ./events {
   Event, Place, count_in_list, has_thread, is_kept, list_end, records_end, records_keep_events,
 }
 import ./lengths { Length }
-import ./machines { Limits, excess }
+import ./machines { Limits, excess, keeps_move_limits }
 
 pub table Unsuited | message: Str {
   other_step       | "--step has to be 0.1mm for a DST file"

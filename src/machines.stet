@@ -1,5 +1,5 @@
 // A machine's limits, and what they come to on its grid.
-import ./designs { Kind, Offset }
+import ./designs { Command, Kind, Offset }
 import ./lengths { Hoop, Length }
 
 pub data Limits {
@@ -43,6 +43,14 @@ spec fn is_ceiling(squared: Int, length: Length, step: Length) -> Bool {
 pub spec fn Limits.allow(self, kind: Kind, offset: Offset) -> Bool {
   longest = if kind is :jump { @max_jump } else { @max_stitch }
   excess(offset.dx * offset.dx + offset.dy * offset.dy, @step, longest) <= 0
+}
+
+pub spec fn is_allowed(command: Command, limits: Limits) -> Bool {
+  if command is :move(kind, offset) { limits.allow(kind, offset) }
+}
+
+pub spec fn keeps_move_limits(commands: [Command], limits: Limits) -> Bool {
+  every command in commands { is_allowed(command, limits) }
 }
 
 pub spec fn Limits.is_tiny(self, dx: Int, dy: Int) -> Bool {

@@ -1,9 +1,8 @@
 // Works out which format --out asks for, and writes the new list in it.
 import io
-import ./converting { keeps_move_limits }
 import ./designs { Command }
 import ./dst_writing { has_short_moves, suits_dst }
-import ./machines { Limits }
+import ./machines { Limits, keeps_move_limits }
 import ./stitch_lists { StitchList }
 
 pub type Format = text | dst(design_name: Text)

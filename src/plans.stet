@@ -1,8 +1,8 @@
 // A plan is the design that the machine will sew, with what the summary says of how it was made.
 import ./centering { Centered }
-import ./converting { Conversion, keeps_move_limits }
+import ./converting { Conversion }
 import ./designs { Design }
-import ./machines { Machine }
+import ./machines { Machine, keeps_move_limits }
 import ./scaling { Scale }
 import ./starts { Start }
 import ./threads { starts_thread }

@@ -2,8 +2,10 @@
 // once, in exact arithmetic, so no error is passed on to the next.
 import big
 import ./bounds { Bounds, is_tight }
-import ./designs { Coordinate, Design, Point, reach }
+import ./designs { Coordinate, Point, reach }
+import ./holes { holes, sewn_bounds }
 import ./lengths { Length, Term }
+import ./rounding { nearest }
 import ./stitch_lists { StitchList }
 
 type Divisor = i128 where 1 <= it <= 2_000_000_000_000_000_000_000_000_000_000_000_000
@@ -56,34 +58,6 @@ fn Scale.is_below(self, other: Scale) -> Bool {
   left = big.Integer.from_i128(other.denominator).mul_int(@numerator)
   right = big.Integer.from_i128(@denominator).mul_int(other.numerator)
   left.compare(right) < 0
-}
-
-// Returns the bounds of the holes, wherever the needle goes between them.
-pub fn sewn_bounds(design: Design) -> Bounds? {
-  claim (result is none) == holes(design).is_empty()
-  claim if result is some(sewn) { is_tight(sewn, holes(design)) }
-
-  var found = List<Point>()
-  for at, command in design.commands {
-    invariant found == range_list(0, at).flat_map(i => holes_made(design, i))
-
-    if command.is_sewn() { found.push(design.positions[at + 1]) }
-  }
-
-  if found.is_empty() { none } else { Bounds.around(found) }
-}
-
-// The points where the needle goes into the fabric.
-pub spec fn holes(design: Design) -> [Point] {
-  range_list(0, design.commands.size).flat_map(at => holes_made(design, at))
-}
-
-pub spec fn holes_made(design: Design, at: Int) -> [Point] {
-  if design.commands.get(at) is some(:move(:stitch | :lock, _)) {
-    [design.positions[at + 1]]
-  } else {
-    []
-  }
 }
 
 // This is above, at or below 0 as `steps` of the design come out longer than `side` on the machine,
@@ -157,13 +131,4 @@ pub fn Scale.place(self, point: Point) -> Point? {
     x: try Coordinate.of(nearest(i128(point.x) * @numerator, @denominator)),
     y: try Coordinate.of(nearest(i128(point.y) * @numerator, @denominator)),
   }
-}
-
-// Divides, and rounds a tie up on both sides of zero. With any other rule for ties, a design that's
-// exactly as wide as its hoop could come out a step wider.
-pub fn nearest(numerator: i128, denominator: i128) -> i128 {
-  require denominator > 0
-  claim -denominator < 2 * (result * denominator - numerator) <= denominator
-
-  (2 * numerator + denominator).floor_div(2 * denominator)
 }

@@ -1,4 +1,4 @@
-import ./designs { Kind }
+import ./designs { Design, Kind }
 import ./helpers { length }
 
 // It sews 40 by 10 steps, and then jumps far away.

@@ -3,11 +3,11 @@ import unicode
 import ./designs { Command, Design, Kind, Offset, Point }
 import ./dst_records { cut_jumps }
 import ./estimates { Counts, Pace }
+import ./holes { sewn_bounds }
 import ./lengths { Length }
 import ./machines { Machine }
 import ./outputs { Format }
 import ./plans { Needle, Plan }
-import ./scaling
 
 pub fn summarize(plan: Plan, machine: Machine, pace: Pace, format: Format) -> List<Text> {
   // A list with no stitches is refused when it's scaled.
@@ -26,7 +26,7 @@ pub fn summarize(plan: Plan, machine: Machine, pace: Pace, format: Format) -> Li
 }
 
 fn size_line(design: Design, step: Length) -> Text {
-  sewn = scaling.sewn_bounds(design) else panic("a design with no stitches can't be scaled")
+  sewn = sewn_bounds(design) else panic("a design with no stitches can't be scaled")
   "Size: {step.format_mm(sewn.width())} x {step.format_mm(sewn.height())} mm"
 }
 

@@ -1,8 +1,9 @@
 import ./helpers { design_of, length, usual_limits }
 import ./lengths { Hoop }
 import ./machines { Limits }
+import ./scaling { Scale }
 
-const tenth = scaling.Scale { numerator: 1, denominator: 10 }
+const tenth = Scale { numerator: 1, denominator: 10 }
 const usual_pace = Pace { speed: 60, cut_time: 5s, color_time: 1m }
 
 fn summary(text: Str, format: Format = :text) -> List<Text> {
@@ -111,7 +112,7 @@ test "the hoop's center may lie between two steps" {
 fn start_for(design: Design, step: Length, hoop: Hoop) -> Text {
   longest = length("1000mm")
   machine = Machine(Limits { step, max_stitch: longest, max_jump: longest, min_stitch: step, hoop })
-  plan = Plan(design, scaling.Scale { numerator: 1, denominator: 1 }, machine)
+  plan = Plan(design, Scale { numerator: 1, denominator: 1 }, machine)
   summarize(plan, machine, usual_pace, :text)[1]
 }
 
