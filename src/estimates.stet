@@ -1,37 +1,22 @@
 // Estimates the thread and the time that it takes to sew a design.
-import ./designs { Design, Point }
+import ./designs { Design }
 import ./events { has_thread, list_end }
+import ./holes { each_hole }
 import ./lengths { Length }
 
 // Returns the millimeters of thread that lie on the fabric, for each color in the order of its
 // first use. The key is none for what's sewn before any color is named.
 pub fn thread_by_color(design: Design, step: Length) -> Map<Text?, F64> {
   step_mm = F64(step.numerator) / F64(step.denominator)
-  var totals = Map<Text?, F64>(), color: Text? = none, attached_at: Point? = none
-  for at, command in design.commands {
-    match command {
-      :move(:jump, _) => {}
-      :move(:stitch | :lock, _) => {
-        hole = design.positions[at + 1]
-
-        // Thread that isn't cut lies straight from hole to hole, whichever way the jumps went. A
-        // thread's first move uses none, but its color is still listed.
-        edit total = totals.get_or_insert(color, 0.0)
-        if attached_at is some(last) { total += distance(last, hole) * step_mm }
-        attached_at = hole
-      }
-      :cut => attached_at = none
-      :color(name) => {
-        color = name
-        attached_at = none
-      }
-    }
-  }
+  var totals = Map<Text?, F64>()
+  each_hole(design, hole => {
+    // A thread's first move uses none, but its color is still listed.
+    edit total = totals.get_or_insert(hole.color, 0.0)
+    if hole.from_last is some(offset) { total += F64(offset.dx).hypot(F64(offset.dy)) * step_mm }
+  })
 
   totals
 }
-
-fn distance(a: Point, b: Point) -> F64 { F64(b.x - a.x).hypot(F64(b.y - a.y)) }
 
 pub type MovesPerMinute = Int where it >= 1, "must be at least 1"
 pub data Pace { speed: MovesPerMinute, cut_time: Duration, color_time: Duration }

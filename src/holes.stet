@@ -1,6 +1,29 @@
 // A hole is where a stitch or a lock ends, and the needle goes into the fabric.
 import ./bounds { Bounds, is_tight }
-import ./designs { Design, Point }
+import ./designs { Design, Kind, Offset, Point }
+
+// `from_last` goes straight from the last hole of this one's thread, whichever way the jumps went.
+// It's none for a thread's first hole, as `color` is before any color is named.
+pub data Hole { kind: Kind, from_last: Offset?, color: Str? }
+
+pub fn each_hole(design: Design, visit: fn(Hole)) {
+  var last: Point? = none, color: Str? = none
+  for at, command in design.commands {
+    match command {
+      :move(:jump, _) => {}
+      :move(kind, _) => {
+        point = design.positions[at + 1]
+        visit(Hole { kind, from_last: last?.offset_to(point), color })
+        last = point
+      }
+      :cut => last = none
+      :color(name) => {
+        color = name
+        last = none
+      }
+    }
+  }
+}
 
 // Returns the bounds of the holes, wherever the needle goes between them.
 pub fn sewn_bounds(design: Design) -> Bounds? {

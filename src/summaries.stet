@@ -1,9 +1,9 @@
 // What the person at the machine needs to know about a converted design.
 import unicode
-import ./designs { Command, Design, Kind, Offset, Point }
+import ./designs { Command, Design }
 import ./dst_records { cut_jumps }
 import ./estimates { Counts, Pace }
-import ./holes { sewn_bounds }
+import ./holes { Hole, each_hole, sewn_bounds }
 import ./lengths { Length }
 import ./machines { Machine }
 import ./outputs { Format }
@@ -89,27 +89,22 @@ fn warnings(plan: Plan, machine: Machine, format: Format) -> List<Text> {
 
 // A stitch is measured from its thread's last hole, even across jumps. A lock is meant to be short.
 fn short_stitch_count(design: Design, machine: Machine) -> Int {
-  count_spans(design, (kind, span) => kind is :stitch and machine.is_tiny(span))
+  count_holes(design, hole => {
+    hole.kind is :stitch and hole.from_last is some(offset) and machine.is_tiny(offset)
+  })
 }
 
 fn long_float_count(design: Design, machine: Machine) -> Int {
-  count_spans(design, (_, span) => span.length_squared() > machine.reach(:stitch))
+  count_holes(design, hole => {
+    hole.from_last is some(offset) and offset.length_squared() > machine.reach(:stitch)
+  })
 }
 
-// A span goes straight from one hole to the next of its thread. The Kind is the second hole's.
-fn count_spans(design: Design, is_counted: fn(Kind, Offset) -> Bool) -> Int {
-  var count = 0, last_hole: Point? = none
-  for at, command in design.commands {
-    match command {
-      :move(:jump, _) => {}
-      :move(kind, _) => {
-        hole = design.positions[at + 1]
-        if last_hole is some(last) and is_counted(kind, last.offset_to(hole)) { count += 1 }
-        last_hole = hole
-      }
-      :cut | :color(_) => last_hole = none
-    }
-  }
+fn count_holes(design: Design, is_counted: fn(Hole) -> Bool) -> Int {
+  var count = 0
+  each_hole(design, hole => {
+    if is_counted(hole) { count += 1 }
+  })
 
   count
 }

@@ -1,3 +1,4 @@
+import ./designs { Kind, Point }
 import ./helpers { design_of, length, usual_limits }
 import ./lengths { Hoop }
 import ./machines { Limits }
