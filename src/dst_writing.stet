@@ -7,11 +7,10 @@ import ./dst_records {
   still_jump,
 }
 import ./estimates { Counts }
-import ./events {
-  Event, Place, count_in_list, has_thread, is_kept, list_end, records_end, records_keep_events,
-}
+import ./events { Event, Place, count_in_list, is_kept, list_end, records_end, records_keep_events }
 import ./lengths { Length }
 import ./machines { Limits, excess, keeps_move_limits }
+import ./threads { is_color_change }
 
 pub table Unsuited | message: Str {
   other_step       | "--step has to be 0.1mm for a DST file"
@@ -97,9 +96,8 @@ fn records_for(commands: [Command]) -> List<Record> {
   claim records_keep_events(result, commands)
   claim result.count(record => record.action is :change) == list_end(commands).changes
 
-  var records = List<Record>(), is_threaded = false
+  var records = List<Record>()
   for at, command in commands {
-    invariant is_threaded == has_thread(commands[..at])
     invariant records_end(records) == list_end(commands[..at])
     invariant records_keep_events(records, commands[..at])
 
@@ -107,14 +105,9 @@ fn records_for(commands: [Command]) -> List<Record> {
       :move(kind, offset) => {
         action: Action = if kind.is_sewn { :stitch } else { :jump }
         records.push(Record { action, dx: offset.dx, dy: offset.dy })
-        if kind.is_sewn { is_threaded = true }
       }
       :cut => records.grow_by(cut_jumps, still_jump)
-      :color(_) => {
-        // The first color is threaded before the machine starts.
-        if is_threaded { records.push(Record { action: :change }) }
-        is_threaded = true
-      }
+      :color(_) => if is_color_change(commands, at) { records.push(Record { action: :change }) }
     }
   }
 

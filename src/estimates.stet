@@ -1,8 +1,9 @@
 // Estimates the thread and the time that it takes to sew a design.
 import ./designs { Design }
-import ./events { has_thread, list_end }
+import ./events { list_end }
 import ./holes { each_hole }
 import ./lengths { Length }
+import ./threads { is_color_change }
 
 // Returns the millimeters of thread that lie on the fabric, for each color in the order of its
 // first use. The key is none for what's sewn before any color is named.
@@ -27,19 +28,13 @@ pub data Counts { stitches: Int = 0, jumps: Int = 0, cuts: Int = 0, color_change
 pub fn Counts.of(design: Design) -> Counts {
   claim result.color_changes == list_end(design.commands).changes
 
-  var counts = Counts {}, has_color = false
+  var counts = Counts {}
   for at, command in design.commands {
-    invariant (has_color or counts.stitches > 0) == has_thread(design.commands[..at])
-
     match command {
       :move(:jump, _) => counts.jumps += 1
       :move(:stitch | :lock, _) => counts.stitches += 1
       :cut => counts.cuts += 1
-      :color(_) => {
-        // The first color is threaded before the machine starts.
-        if has_color or counts.stitches > 0 { counts.color_changes += 1 }
-        has_color = true
-      }
+      :color(_) => if is_color_change(design.commands, at) { counts.color_changes += 1 }
     }
   }
 

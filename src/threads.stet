@@ -1,6 +1,7 @@
 // A thread is the stitches and locks between one cut or color change and the next, or the list's
 // start or end. A jump doesn't end one.
 import ./designs { Command, Kind }
+import ./events { has_thread }
 
 // A list can't say which plain stitches are ties, so this many at each end of a thread are kept.
 const tie_stitches = 5
@@ -26,6 +27,22 @@ pub fn starts_thread(commands: [Command], at: Size) -> Bool {
   }
 
   true
+}
+
+// Says whether the machine has to stop for this `color`. The first one is threaded before it
+// starts, unless something has been sewn.
+pub fn is_color_change(commands: [Command], at: Size) -> Bool {
+  require at < commands.size and commands[at] is :color(_)
+  claim result == has_thread(commands[..at])
+
+  // This stops at the last color, so a long row of jumps and cuts is passed over just once.
+  for earlier in reverse 0..at {
+    invariant has_thread(commands[..earlier]) == has_thread(commands[..at])
+
+    if commands[earlier] is :move(:stitch | :lock, _) | :color(_) { return true }
+  }
+
+  false
 }
 
 // Says whether each command is a plain stitch that's taken for part of a tie.
