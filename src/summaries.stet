@@ -3,16 +3,13 @@ import unicode
 import ./designs { Command, Design }
 import ./dst_records { cut_jumps }
 import ./estimates { Counts, Pace }
-import ./holes { Hole, each_hole, sewn_bounds }
+import ./holes { each_hole, sewn_bounds }
 import ./lengths { Length }
 import ./machines { Machine }
 import ./outputs { Format }
 import ./plans { Needle, Plan }
 
 pub fn summarize(plan: Plan, machine: Machine, pace: Pace, format: Format) -> List<Text> {
-  // A list with no stitches is refused when it's scaled.
-  require plan.design.commands.any(command => command.is_sewn())
-
   step = machine.limits.step
   counts = Counts.of(plan.design)
   lines: List<Text> = [
@@ -63,9 +60,9 @@ fn meters(mm: F64) -> Text { "{(mm / 1000.0).to_fixed(3)} m" }
 
 fn warnings(plan: Plan, machine: Machine, format: Format) -> List<Text> {
   var lines = List<Text>()
-  short = short_stitch_count(plan.design, machine)
-  if short > 0 {
-    stitches = short.with_noun("stitch", "stitches")
+  misfits = Misfits.of(plan.design, machine)
+  if misfits.short_stitches > 0 {
+    stitches = misfits.short_stitches.with_noun("stitch", "stitches")
     lines.push("Warning: {stitches} under the shortest couldn't be merged")
   }
 
@@ -74,9 +71,9 @@ fn warnings(plan: Plan, machine: Machine, format: Format) -> List<Text> {
     lines.push("Warning: {locks} shrank to no length, and may not hold")
   }
 
-  floats = long_float_count(plan.design, machine)
-  if floats > 0 {
-    lines.push("Warning: {floats.with_noun("float")} over the longest stitch may snag")
+  if misfits.long_floats > 0 {
+    floats = misfits.long_floats.with_noun("float")
+    lines.push("Warning: {floats} over the longest stitch may snag")
   }
 
   rows = if format.writes_cuts_as_jumps() { jump_row_count(plan.design.commands) } else { 0 }
@@ -87,26 +84,20 @@ fn warnings(plan: Plan, machine: Machine, format: Format) -> List<Text> {
   lines
 }
 
-// A stitch is measured from its thread's last hole, even across jumps. A lock is meant to be short.
-fn short_stitch_count(design: Design, machine: Machine) -> Int {
-  count_holes(design, hole => {
-    hole.kind is :stitch and hole.from_last is some(offset) and machine.is_tiny(offset)
-  })
-}
+// The lengths of thread between two holes that are under the shortest stitch, or over the longest.
+data Misfits { short_stitches: Int = 0, long_floats: Int = 0 }
 
-fn long_float_count(design: Design, machine: Machine) -> Int {
-  count_holes(design, hole => {
-    hole.from_last is some(offset) and offset.length_squared() > machine.reach(:stitch)
-  })
-}
-
-fn count_holes(design: Design, is_counted: fn(Hole) -> Bool) -> Int {
-  var count = 0
+fn Misfits.of(design: Design, machine: Machine) -> Misfits {
+  var found = Misfits {}
   each_hole(design, hole => {
-    if is_counted(hole) { count += 1 }
+    offset = hole.from_last else return
+
+    // A lock is meant to be short.
+    if hole.kind is :stitch and machine.is_tiny(offset) { found.short_stitches += 1 }
+    if offset.length_squared() > machine.reach(:stitch) { found.long_floats += 1 }
   })
 
-  count
+  found
 }
 
 // Counts the rows that a machine would take for a cut, between two stitches or locks of one thread.

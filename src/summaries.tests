@@ -207,7 +207,7 @@ test "each stitch that's close to its thread's last hole counts as short" (
     }
   }
 
-  expect short_stitch_count(design_of(text), Machine(usual_limits())) == expected
+  expect Misfits.of(design_of(text), Machine(usual_limits())).short_stitches == expected
 }
 
 test "a lock that shrinks to nothing gets a warning" {
