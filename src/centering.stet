@@ -35,7 +35,7 @@ pub fn center(design: Design, machine: Machine) -> Centered {
 
   var centered = jump_to(start, machine)
   jump_pieces = centered.commands.size
-  centered.extend(design) catch _ { panic("a path that's inside a hoop is within reach") }
+  centered.extend(design) catch _ { panic("a path that's inside a hoop is never too far") }
   proof holes_move(centered, design, centered.commands.size)
   proof middle_moves(holes(centered), holes(design), sewn, start)
   Centered { design: centered, jump_pieces }
@@ -48,9 +48,9 @@ fn shift(low: Coordinate, high: Coordinate) -> Coordinate { Int(nearest(-(low + 
 fn check_room(path: [Point], start: Point, machine: Machine) {
   claim succeeds == stays_in_hoop(path, start, machine.limits)
 
-  travel = Bounds.around(path)
-  width = 2 * max(start.x + travel.high.x, -(start.x + travel.low.x))
-  height = 2 * max(start.y + travel.high.y, -(start.y + travel.low.y))
+  bounds = Bounds.around(path)
+  width = 2 * max(start.x + bounds.high.x, -(start.x + bounds.low.x))
+  height = 2 * max(start.y + bounds.high.y, -(start.y + bounds.low.y))
   if not machine.has_room(width, height) {
     fail OutsideHoop { needed: Room { width, height }, is_centered: true }
   }

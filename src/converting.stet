@@ -34,7 +34,7 @@ pub fn convert(original: Design, scale: Scale, machine: Machine) -> Conversion {
   claim succeeds == fits_when_rounded(original.positions, scale, machine.limits)
 
   placed = place_in_hoop(original.positions, scale, machine)
-  spec travel = Bounds.around(placed)
+  spec bounds = Bounds.around(placed)
   mergeable = find_mergeable(original.commands)
   kept = choose_kept(mergeable, placed[1..], machine)
 
@@ -52,7 +52,7 @@ pub fn convert(original: Design, scale: Scale, machine: Machine) -> Conversion {
       and conversion.keeps_order()
       and conversion.adds_only_pieces(original)
       and keeps_move_limits(conversion.design.commands, machine.limits)
-    invariant every point in conversion.design.positions { travel.holds(point) }
+    invariant every point in conversion.design.positions { bounds.holds(point) }
 
     // Each move that's kept ends at its placed point, which is where merging measured it.
     invariant every i, index in conversion.indexes {
@@ -63,7 +63,7 @@ pub fn convert(original: Design, scale: Scale, machine: Machine) -> Conversion {
 
     if kept[at] {
       // A move between two points of the rectangle stays inside it.
-      prove travel.holds(conversion.design.end()) and travel.holds(placed[at + 1])
+      prove bounds.holds(conversion.design.end()) and bounds.holds(placed[at + 1])
       is_travel = only_travels(original.commands, at)
       append(edit conversion.design, command, placed[at + 1], is_travel, machine)
       conversion.indexes.push(conversion.design.commands.size - 1)

@@ -1,10 +1,10 @@
 // A design is a list of commands with relative moves, and the positions that those add up to.
 
 // The range is what lets two coordinates be subtracted in an Int, and multiplied in an i128.
-pub const reach = 1_000_000_000_000_000_000
+pub const max_coordinate = 1_000_000_000_000_000_000
 
-pub type Coordinate = Int where -reach <= it <= reach
-pub type Delta = Int where -2 * reach <= it <= 2 * reach
+pub type Coordinate = Int where -max_coordinate <= it <= max_coordinate
+pub type Delta = Int where -2 * max_coordinate <= it <= 2 * max_coordinate
 
 // Both are counted in steps, and a Point from where the needle starts.
 pub data Point { x: Coordinate, y: Coordinate }
@@ -46,7 +46,7 @@ pub type Design { pub readonly commands: List<Command>, pub readonly positions: 
     command.offset() == @positions[i].offset_to(@positions[i + 1])
   }
 
-pub type OutOfReach {}
+pub type TooFar {}
 
 pub fn Design.new() -> Design { Design { commands: [], positions: [origin] } }
 
@@ -54,8 +54,8 @@ pub fn Design.end(self) -> Point { @positions[@commands.size] }
 
 pub fn Design.push(edit self, take command: Command) {
   offset = command.offset()
-  x = Coordinate.of(@end().x + offset.dx) else fail OutOfReach {}
-  y = Coordinate.of(@end().y + offset.dy) else fail OutOfReach {}
+  x = Coordinate.of(@end().x + offset.dx) else fail TooFar {}
+  y = Coordinate.of(@end().y + offset.dy) else fail TooFar {}
   @commands.push(command)
   @positions.push(Point { x, y })
 }

@@ -113,7 +113,7 @@ fn push_still_jumps(edit design: Design, count: Int) {
 
 fn push_move(edit design: Design, kind: Kind, record: Record) {
   design.push(:move(kind, record.offset())) catch _ {
-    panic("no file has enough records to move out of reach")
+    panic("no file has enough records to move too far")
   }
 }
 

@@ -1,6 +1,6 @@
 // Puts a design on the grid, and checks that it fits the hoop.
 import ./bounds { Bounds }
-import ./designs { Point, origin, reach }
+import ./designs { Point, origin, max_coordinate }
 import ./lengths { Length }
 import ./machines { Limits, Machine, spans }
 import ./scaling { Scale, is_countable, is_in_register, is_rounded }
@@ -112,5 +112,5 @@ proof fn rounded_gap_is_spanned(a: Int, b: Int, scale: Scale, side: Length, step
 
 proof fn spanned_is_countable(side: Length, steps: Int, step: Length) {
   require spans(side, steps, step)
-  claim steps <= reach
+  claim steps <= max_coordinate
 }

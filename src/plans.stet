@@ -23,7 +23,7 @@ pub fn Plan.new(original: Design, scale: Scale, machine: Machine) -> Plan {
   conversion = converting.convert(original, scale, machine)
   kept = conversion.indexes.count(index => index is not none)
   Plan {
-    needle: :moved_to(Start.centering(conversion.design.positions, machine.limits)),
+    needle: :moved_to(Start.for_path(conversion.design.positions, machine.limits)),
     merged_stitches: original.commands.size - kept,
     added_moves: conversion.design.commands.size - kept,
     collapsed_locks: collapsed_lock_count(original, conversion),

@@ -2,7 +2,7 @@
 // once, in exact arithmetic, so no error is passed on to the next.
 import big
 import ./bounds { Bounds, is_tight }
-import ./designs { Coordinate, Point, reach }
+import ./designs { Coordinate, Point, max_coordinate }
 import ./holes { holes, sewn_bounds }
 import ./lengths { Length, Term }
 import ./rounding { nearest }
@@ -118,7 +118,7 @@ pub spec fn is_rounded(placed: Point, original: Point, scale: Scale) -> Bool {
 }
 
 pub spec fn is_countable(point: Point, scale: Scale) -> Bool {
-  scale.rounded(point.x).abs() <= reach and scale.rounded(point.y).abs() <= reach
+  scale.rounded(point.x).abs() <= max_coordinate and scale.rounded(point.y).abs() <= max_coordinate
 }
 
 // Returns the nearest point of the machine's grid, or none if that's beyond any hoop.

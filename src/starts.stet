@@ -1,4 +1,4 @@
-// Says where to start the needle, so that its whole path is inside the hoop.
+// Says where to start the needle without --center, so that its whole path is inside the hoop.
 import ./bounds { Bounds }
 import ./designs { Coordinate, Point }
 import ./hoops { fits_hoop }
@@ -10,21 +10,21 @@ pub data Millimeters { numerator: i128, denominator: Term }
 
 pub data Start { x: Millimeters, y: Millimeters }
 
-// Returns the start that centers the path.
-pub fn Start.centering(path: [Point], limits: Limits) -> Start {
+// Returns the start that leaves as much room on each side of the path as on the other.
+pub fn Start.for_path(path: [Point], limits: Limits) -> Start {
   require path.size > 0
   proved require fits_hoop(path, limits)
   claim result.keeps_inside(path, limits)
 
-  travel = Bounds.around(path)
+  bounds = Bounds.around(path)
   Start {
-    x: center(travel.low.x, travel.high.x, limits.hoop.width, limits.step),
-    y: center(travel.low.y, travel.high.y, limits.hoop.height, limits.step),
+    x: start_on_axis(bounds.low.x, bounds.high.x, limits.hoop.width, limits.step),
+    y: start_on_axis(bounds.low.y, bounds.high.y, limits.hoop.height, limits.step),
   }
 }
 
 // Rounds to a hundredth of a millimeter, unless the design is so snug that this would push it out.
-fn center(low: Coordinate, high: Coordinate, side: Length, step: Length) -> Millimeters {
+fn start_on_axis(low: Coordinate, high: Coordinate, side: Length, step: Length) -> Millimeters {
   proved require low <= high and spans(side, high - low, step)
   claim every steps in low..=high { is_inside(result, steps, side, step) }
 

@@ -22,6 +22,6 @@ test "the largest hoop and the smallest step don't overflow" {
   step = Length { numerator: 1, denominator: 10_000_000 }
   limits = Limits { ..usual_limits(), step, hoop: Hoop { width: side, height: side } }
   far = Point { x: 1_000_000_000_000_000_000, y: -999_999_999_999_999_999 }
-  start = Start.centering([origin, far], limits)
+  start = Start.for_path([origin, far], limits)
   expect "{start.x} {start.y}" == "-50000000000.00 50000000000.00"
 }

@@ -9,7 +9,7 @@ pub table Mistake | message: Str {
   stray_break     | "a line has to end with LF or CR LF, and not with CR alone or another break"
   unknown_word    | "expected stitch, lock, jump, cut, color or step"
   bad_move        | "a move takes two whole numbers of steps, as in `stitch 12 -5`"
-  out_of_reach    | "this move ends more than 10^18 steps from the start"
+  too_far         | "this move ends more than 10^18 steps from the start"
   bad_cut         | "nothing may follow `cut`"
   bad_color       | "a color takes a name with no control characters, as in `color Navy blue`"
   bad_step        | "a step takes a length, as in `step 0.1mm` or `step 1/6mm`"
@@ -46,7 +46,7 @@ fn StitchList.add_line(edit self, bytes: [u8]) {
     @step = some(Length.read(rest) else fail Mistake.bad_step)
   } else {
     command = parse_command(word, rest)
-    @design.push(command) catch _ { fail Mistake.out_of_reach }
+    @design.push(command) catch _ { fail Mistake.too_far }
   }
 }
 
@@ -71,7 +71,7 @@ fn parse_command(word: Str, rest: Str) -> Command {
 
 fn parse_delta(word: Str) -> Delta {
   number = word.to_int() else fail Mistake.bad_move
-  Delta.of(number) else fail Mistake.out_of_reach
+  Delta.of(number) else fail Mistake.too_far
 }
 
 pub fn format(commands: [Command]) -> Text {

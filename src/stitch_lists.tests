@@ -25,9 +25,9 @@ test "each mistake is reported with its line" {
     ("stitch 1", :bad_move),
     ("stitch 1 2 3", :bad_move),
     ("lock 1.5 2", :bad_move),
-    ("jump 1000000000000000000 0", :out_of_reach),
-    ("jump 0 -9000000000000000000", :out_of_reach),
-    ("jump 0 1000000000000000000", :out_of_reach),
+    ("jump 1000000000000000000 0", :too_far),
+    ("jump 0 -9000000000000000000", :too_far),
+    ("jump 0 1000000000000000000", :too_far),
     ("# Tie off\rlock 1 0\rcut", :stray_break),
     ("color Red\rlock 1 0\rcut\r", :stray_break),
     ("cut 1 2", :bad_cut),

@@ -38,8 +38,8 @@ def wandering_design():
         if kind not in LIMITS:
             yield kind
             continue
-        reach = 400 if kind == "jump" else rng.choice([4, 60])
-        dx, dy = rng.randint(-reach, reach), rng.randint(-reach, reach)
+        spread = 400 if kind == "jump" else rng.choice([4, 60])
+        dx, dy = rng.randint(-spread, spread), rng.randint(-spread, spread)
         dx, dy = (-dx if abs(x + dx - 300) > 1000 else dx), (-dy if abs(y + dy + 200) > 900 else dy)
         x, y = x + dx, y + dy
         yield f"{kind} {dx} {dy}"
