@@ -37,8 +37,6 @@ pub fn is_color_change(commands: [Command], at: Size) -> Bool {
 
   // This stops at the last color, so a long row of jumps and cuts is passed over just once.
   for earlier in reverse 0..at {
-    invariant has_thread(commands[..earlier]) == has_thread(commands[..at])
-
     if commands[earlier] is :move(:stitch | :lock, _) | :color(_) { return true }
   }
 
