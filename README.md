@@ -70,7 +70,7 @@ The needle still goes to the original's start and along all of its jumps, and th
 
 ## DST files
 
-Any input that begins `LA:` is read as DST, and an `--out` that ends in `.dst` is written as DST:
+Any input that begins `LA:` is read as DST, and an `--out` that ends in `.dst`, in any letter case, is written as DST:
 
     out/stitchgrid examples/badge.txt -o badge.dst --step 0.1mm --max-stitch 7mm --max-jump 12.1mm --hoop 4x4in
 

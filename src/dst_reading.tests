@@ -63,7 +63,7 @@ test "a change isn't part of a row, even if it moves" {
   )
 }
 
-// Follows the rules in NOTES.md a row at a time, on the list's text.
+// Follows the rules for reading DST a row at a time, on the list's text.
 fn modeled_list(records: [Record]) -> Text {
   var text = "color 1\n", color = 1, follows_stitch = false
   for row in records.chunks_by(record => record.action) {

@@ -88,7 +88,7 @@ def landmarks(commands):
 
 
 def kept_stops(original, scale):
-    """Returns the kind and the grid point of each command that NOTES.md doesn't have merged."""
+    """Returns the kind and the grid point of each command that the rules don't have merged."""
     values = {c.x for c in original} | {c.y for c in original}
     nearest = {value: math.floor(value * scale + Fraction(1, 2)) for value in values}
     assert all(abs(placed - value * scale) <= Fraction(1, 2) for value, placed in nearest.items())
