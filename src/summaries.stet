@@ -10,6 +10,9 @@ import ./outputs { Format }
 import ./plans { Needle, Plan }
 
 pub fn summarize(plan: Plan, machine: Machine, pace: Pace, format: Format) -> List<Text> {
+  // A list with no stitches is refused when it's scaled.
+  require plan.design.commands.any(command => command.is_sewn())
+
   step = machine.limits.step
   counts = Counts.of(plan.design)
   lines: List<Text> = [
