@@ -99,7 +99,7 @@ The command exits with 1 if the list is wrong or doesn't fit the hoop or a DST f
 
 ### Your design keeps its size and its shape
 
-- Before rounding and merging, the holes span exactly the size that you asked for, as `--width` and `--height` describe above.
+- Before rounding and merging, the holes span exactly the width or the height that you asked for, and no more than the other if you gave both. With no size, they span what the `step` line makes them.
 - Everything that's kept ends within half a machine step of its exactly scaled position, on each axis. That includes jumps, cuts and color changes, and all of it stays in order and keeps its kind.
 
 ### Only tiny stitches are merged
@@ -134,7 +134,7 @@ The command exits with 1 if the list is wrong or doesn't fit the hoop or a DST f
 
 ### The command uses what you gave it
 
-- The new list is all of your input, converted at the size and for the machine that you gave, and centered only if you gave `--center`.
+- All that was read is taken as your design. The new list is that design, converted at the size and for the machine that you gave, and centered only if you gave `--center`.
 - A conversion only succeeds if saving or printing did. Saving a DST file only begins once the machine and the whole design have been found to suit DST.
 
 ## What's only tested
@@ -161,7 +161,7 @@ The proofs begin once the options and a text list have been read, and end before
 | Summarizing it | summaries, estimates |
 | Writing the new list | outputs, stitch_lists, dst_writing |
 
-Each claim is at the top of the function that keeps it, and a module's tests are beside it. src/main.tests and src/end_to_end/ run the whole command on a simulated computer, with a file for each subject. The scripts in test/ try the built program:
+A claim stands with the code that keeps it, and a module's tests are in the file beside it. src/main.tests and src/end_to_end/ run the whole command on a simulated computer, with a file for each subject. The scripts in test/ try the built program:
 
 - run.sh uses real files, links and pipes.
 - long_design.py converts a million stitches, with and without `--center`. It checks every printed position against exact fractions and a plain model of merging, along with the move limits and the summary's figures. That conversion takes under a second, and about 200 MB.
