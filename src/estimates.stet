@@ -1,15 +1,15 @@
 // Estimates the thread and the time that it takes to sew a design.
 import ./designs { Design }
 import ./events { list_end }
-import ./holes { each_hole }
+import ./holes { Color, each_hole }
 import ./lengths { Length }
 import ./threads { is_color_change }
 
 // Returns the millimeters of thread that lie on the fabric, for each color in the order of its
-// first use. The key is none for what's sewn before any color is named.
-pub fn thread_by_color(design: Design, step: Length) -> Map<Text?, F64> {
+// first use.
+pub fn thread_by_color(design: Design, step: Length) -> Map<Color, F64> {
   step_mm = F64(step.numerator) / F64(step.denominator)
-  var totals = Map<Text?, F64>()
+  var totals = Map<Color, F64>()
   each_hole(design, hole => {
     // A thread's first move uses none, but its color is still listed.
     edit total = totals.get_or_insert(hole.color, 0.0)

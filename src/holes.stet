@@ -2,12 +2,15 @@
 import ./bounds { Bounds, is_tight }
 import ./designs { Design, Kind, Offset, Point }
 
+// A color's name, or none for what's sewn before any is named.
+pub type Color = Text?
+
 // `from_last` goes straight from the last hole of this one's thread, whichever way the jumps went.
-// It's none for a thread's first hole, as `color` is before any color is named.
-pub data Hole { kind: Kind, from_last: Offset?, color: Str? }
+// It's none for a thread's first hole.
+pub data Hole { kind: Kind, from_last: Offset?, color: read Color }
 
 pub fn each_hole(design: Design, visit: fn(Hole)) {
-  var last: Point? = none, color: Str? = none
+  var last: Point? = none, color: Color = none
   for at, command in design.commands {
     match command {
       :move(:jump, _) => {}
